@@ -1,0 +1,25 @@
+// What a door tablet reports. Each event says by itself where its person is from then on, so one
+// that's missing doesn't spoil those that follow.
+import time
+import ./names { Name }
+
+pub type Action =
+  | arrive(room: Name)
+  | move(room: Name)
+  | start_break
+  | end_break(room: Name)
+  | leave
+
+pub data Event { at: Moment, person: Name, action: Action }
+
+// The line that a tablet sends for this event.
+pub fn Event.line(self) -> Text {
+  when_and_who = "{time.format(@at)} {@person}"
+  match @action {
+    :arrive(room) => "ARRIVE {when_and_who} {room}"
+    :move(room) => "MOVE {when_and_who} {room}"
+    :start_break => "BREAK {when_and_who}"
+    :end_break(room) => "RETURN {when_and_who} {room}"
+    :leave => "LEAVE {when_and_who}"
+  }
+}
