@@ -1,6 +1,7 @@
 // Every event that was ever accepted. An event is its own key, so the log keeps no trace of the
 // order in which events arrived, or of how often.
 import server/store
+import ./days { Day }
 import ./events { Action, Event }
 import ./names { Name }
 
@@ -32,4 +33,13 @@ pub fn EventLog.add(edit self, event: Event) -> Bool {
   if @entries.has(key) { return false }
   @entries.insert(key, Entry { action: event.action })
   true
+}
+
+// A day's events, in order of time.
+pub fn EventLog.during(self, day: Day) -> List<Event> {
+  @entries.all().from(day.start).before(day.end).map(row => event_of(row.key(), row.value()))
+}
+
+fn event_of(key: EventKey, entry: Entry) -> Event {
+  Event { at: key.0, person: key.1, action: entry.action }
 }

@@ -14,7 +14,7 @@ pub data Event { at: Moment, person: Name, action: Action }
 
 // The line that a tablet sends for this event.
 pub fn Event.line(self) -> Text {
-  when_and_who = "{time.format(@at)} {@person}"
+  when_and_who = "{time.Timestamp.of(@at)} {@person}"
   match @action {
     :arrive(room) => "ARRIVE {when_and_who} {room}"
     :move(room) => "MOVE {when_and_who} {room}"

@@ -1,20 +1,41 @@
 // These tests run the real main on a simulated network, disk and clock, which starts just after
 // 09:00 UTC on 2027-03-01.
 import tasks
-import server/scenarios { checkpoint, power_loss, send_sigterm, set_disk_fault, start, write_bytes }
+import server/scenarios {
+  checkpoint, close, power_loss, send_sigterm, set_disk_fault, start, write_bytes,
+}
 
 with scenarios
 
 const arrival = "ARRIVE 2027-01-07T08:00:00Z kit red"
 
+const tablet = "AUTH tablet front-door-token-1234"
+const coordinator = "AUTH coordinator coordinator-token-1234"
+
 fn with_server(scenario: fn()) {
-  scenarios.run(main, settings: ["--listen", "127.0.0.1:8090"], scenario)
+  scenarios.run(
+    main,
+    settings: [
+      "--listen=127.0.0.1:8090",
+      "--zone=Europe/Paris",
+      "COORDINATOR_TOKENS=maria:coordinator-token-1234",
+      "TABLET_TOKENS=front:front-door-token-1234",
+    ],
+    scenario,
+  )
 }
 
-// Sends lines on the named connection, which stays open, and returns the replies.
-fn send(connection: Str, lines: Str) -> Text {
-  write_bytes(connection, "{lines}\n", 10s).bytes().utf8_lossy().trim_end()
+// Signs in on a new connection, sends lines, and returns the replies to those lines.
+fn send_as(sign_in: Str, connection: Str, lines: Str) -> Text {
+  _ = write_bytes(connection, "{sign_in}\n", 10s)
+  replies = write_bytes(connection, "{lines}\n", 10s).bytes().utf8_lossy()
+  close(connection)
+  replies.trim_end()
 }
+
+fn send(connection: Str, lines: Str) -> Text { send_as(tablet, connection, lines) }
+
+fn ask(lines: Str) -> Text { send_as(coordinator, "office", lines) }
 
 test "a confirmed event survives a power failure" {
   with_server(() => {
@@ -51,8 +72,8 @@ test "a tablet's clock may be only a little fast" {
 test "a line that isn't a command closes the connection, and the next isn't run" {
   with_server(() => {
     (line, reason) = each(("HELLO".repeat(1), "unknown"), ("x".repeat(1_025), "too_long"))
-    reply = write_bytes("stranger", "{line}\n{arrival}\n", 10s)
-    expect reply.bytes().starts_with("ERR {reason} ")
+    reply = write_bytes("stranger", "{tablet}\n{line}\n{arrival}\n", 10s)
+    expect reply.bytes().starts_with("OK\nERR {reason} ")
     expect reply.is_closed()
     expect send("door", arrival) == "OK"
   })
@@ -60,10 +81,54 @@ test "a line that isn't a command closes the connection, and the next isn't run"
 
 test "a shutdown doesn't wait for an idle tablet" {
   with_server(() => {
-    expect send("door", arrival) == "OK"
+    expect write_bytes("door", "{tablet}\n{arrival}\n", 10s).bytes() == "OK\nOK\n"
     since = checkpoint()
     send_sigterm()
     expect since.exit_codes() == [0]
     expect checkpoint().at - since.at < 1000
+  })
+}
+
+test "whatever fails, a confirmed event is kept, and sending it again leaves one copy" {
+  with_server(() => {
+    reply = simulate(() => send("door", arrival))
+    retry = send("retry", arrival)
+    expect retry == "OK duplicate" or (retry == "OK" and reply != "OK")
+    expect ask("EVENTS 2027-01-07") == "OK 1\n{arrival}"
+  })
+}
+
+test "nothing is done for a caller without the right token" {
+  with_server(() => {
+    for first in [arrival, "AUTH tablet wrong", "AUTH coordinator front-door-token-1234"] {
+      reply = write_bytes(first, "{first}\n{arrival}\n", 10s)
+      expect reply.bytes().starts_with("ERR unauthorized ")
+      expect reply.is_closed()
+    }
+
+    expect ask("EVENTS 2027-01-07") == "OK 0"
+  })
+}
+
+test "a tablet can only send events" {
+  with_server(() => {
+    for line in ["EVENTS 2027-01-07"] { expect send("door", line).starts_with("ERR forbidden ") }
+  })
+}
+
+test "a day's events are listed in order of time, between the centre's own midnights" {
+  with_server(() => {
+    for at in [
+      "07T23:00:00", "07T22:59:59.999999", "07T22:59:59.999998", "06T23:00:00", "06T22:59:59",
+    ] {
+      expect send("door", "LEAVE 2027-01-{at}Z kit") == "OK"
+    }
+
+    expect ask("EVENTS 2027-01-07") == """
+      OK 3
+      LEAVE 2027-01-06T23:00:00Z kit
+      LEAVE 2027-01-07T22:59:59.999998Z kit
+      LEAVE 2027-01-07T22:59:59.999999Z kit
+      """
   })
 }

@@ -4,9 +4,27 @@ import ./events { Action, Event }
 import ./names { Name }
 import ./rejection { Rejection }
 
-pub fn parse(line: [u8]) -> Event {
+pub type Role = coordinator | tablet
+pub data Credentials { role: Role, token: Text }
+
+pub type Request = command(Command) | query(Query)
+pub type Command = record(Event)
+pub type Query = events(time.Date)
+
+// Parses a connection's first line.
+pub fn parse_credentials(line: [u8]) -> Credentials? {
+  ["AUTH", role, token] = (try line.utf8()).words().list() else return none
+  Credentials { role: try Role.from_name(role), token }
+}
+
+pub fn parse(line: [u8]) -> Request {
   text = line.utf8() else fail Rejection.unknown
-  parse_event(text.words().list())
+  words = text.words().list()
+  match words {
+    ["EVENTS", date] => :query(:events(parse_date(date)))
+    ["EVENTS", ..] => fail Rejection.arguments
+    else => :command(:record(parse_event(words)))
+  }
 }
 
 fn parse_event(words: [Str]) -> Event {
@@ -28,3 +46,5 @@ fn event_of(at: Str, person: Str, action: Action) -> Event {
 fn parse_name(word: Str) -> Name { Name.of(word.lower_ascii()) else fail Rejection.bad_name }
 
 fn parse_time(word: Str) -> Moment { time.parse(word) else fail Rejection.bad_time }
+
+fn parse_date(word: Str) -> time.Date { time.Date.parse(word) else fail Rejection.bad_date }

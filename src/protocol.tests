@@ -3,7 +3,7 @@ test "an event's line reads back as the same event" (action: Action) {
     each("2027-01-07T08:30:00Z", "2027-01-07T08:30:00.123456Z", "0000-01-01T00:00:00Z")
   )
   event = Event { at, person: "ann", action }
-  expect parse(event.line()) == event
+  expect parse(event.line()) == :command(:record(event))
 }
 
 test "an event is the same however its time and its names are spelled" {
@@ -13,6 +13,7 @@ test "an event is the same however its time and its names are spelled" {
 
 test "a line that can't be read is told why" {
   expect parse("") fails :unknown
+  expect parse("EVENTS today") fails :bad_date
   expect parse([0xff]) fails :unknown
   expect parse("ARRIVE 2027-01-07T08:30:00Z ann") fails :arguments
   expect parse("LEAVE 2027-01-07T08:30:00 ann") fails :bad_time

@@ -1,11 +1,15 @@
 // Why a request was rejected. The client gets "ERR", the case's name and its explanation.
 pub table Rejection | ends_connection: Bool | explanation: Str {
+  unauthorized      | true                  | "begin with AUTH tablet TOKEN or AUTH coordinator TOKEN"
+  forbidden         | false                 | "only the coordinator may do that"
   unknown           | true                  | "there is no such command"
   too_long          | true                  | "the line is too long"
   arguments         | false                 | "the command has too few or too many words"
   bad_name          | false                 | "a name is 1 to 64 ASCII letters, digits, dots, dashes or underscores"
   bad_time          | false                 | "write a time as 2027-01-07T08:30:00Z or 2027-01-07T09:30:00+01:00"
+  bad_date          | false                 | "write a date as 2027-01-07"
   future            | false                 | "that is still to come, by the server's clock"
+  quota             | false                 | "this sender has written too much today, so send it again tomorrow"
   down              | true                  | "the server can't do that now, so send it again later"
 }
 

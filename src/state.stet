@@ -1,9 +1,16 @@
 // All that the server saves.
+import time
 import server/saved_state
 import server/store
 import ./event_log { EventLog }
 
-pub type State { pub log: EventLog = EventLog() }
+// How much a sender wrote on the last day (in UTC) that it wrote anything.
+pub data Usage { date: time.Date, writes: Int }
+
+pub type State {
+  pub log: EventLog = EventLog(),
+  pub usage: store.Table<Text, Usage> = store.Table(),
+}
 
 pub State is store.Tables
 

@@ -1,10 +1,14 @@
 // Handles one connection. A write gets its reply only once it's on disk.
 import error
 import net
+import zone { Zone }
 import server/listener
 import server/rules
+import server/store
+import ./access { Caller, Tokens }
 import ./commands
 import ./protocol
+import ./queries
 import ./rejection { Rejection }
 import ./state { database }
 
@@ -16,11 +20,19 @@ pub const options: listener.Options = listener.Options {
   shutdown_timeout: 4s,
 }
 
-pub fn handle_connection(edit connection: listener.Connection) {
+pub fn handle_connection(edit connection: listener.Connection, tokens: Tokens, local: Zone) {
+  connection.mark_idle()
+  credentials = protocol.parse_credentials(connection.read_line(max_line_size))
+    else return connection.send(Rejection.unauthorized.reply())
+  caller = tokens.sign_in(connection.socket, credentials) catch reason {
+    return connection.send(reason.reply())
+  }
+
+  connection.send("OK\n")
   loop {
     connection.mark_idle()
     line = connection.read_line(max_line_size)
-    reply = respond(line) catch reason {
+    reply = respond(caller, line, local) catch reason {
       if reason.ends_connection { return connection.send(reason.reply()) }
       reason.reply()
     }
@@ -30,14 +42,24 @@ pub fn handle_connection(edit connection: listener.Connection) {
   }
 }
 
-fn respond(line: [u8]) -> Text fails Rejection {
-  event = protocol.parse(line)
-  database.change(
-    rules.no_caller(),
-    (state, tx) => commands.record(edit state, event, tx.now),
-  ) catch error.Error(failure) {
+fn respond(caller: Caller, line: [u8], local: Zone) -> Text fails Rejection {
+  request = protocol.parse(line)
+  if not caller.may(request) { fail Rejection.forbidden }
+  carry_out(caller, request, local) catch error.Error(failure) {
     Log.line("the store failed: {failure}")
     fail Rejection.down
+  }
+}
+
+fn carry_out(caller: Caller, request: protocol.Request, local: Zone) -> Text {
+  // A tablet can only ever report an event.
+  proved require caller.role is :coordinator or request is :command(:record(_))
+
+  match request {
+    :command(command) => database.change(rules.no_caller(), (state, tx) => {
+      commands.run(edit state, command, caller.name, tx.now)
+    })
+    :query(query) => store.read_state(database.state(), state => queries.run(state, query, local))
   }
 }
 
