@@ -1,0 +1,81 @@
+// How many adults a group of children needs.
+
+// How many children one adult may supervise.
+pub type Ratio = Int where 1 <= it <= 40
+
+// Every Ratio divides this, so a child's share of an adult is a whole number of parts.
+const parts_per_adult = 5_342_931_457_063_200
+
+// A band applies from this age until the next band's.
+pub data Band { from_months: Size, ratio: Ratio }
+
+pub type MixedAges =
+  | strictest  // The strictest ratio of any child there, normally the youngest's, applies to all.
+  | majority   // The ratio that the most children have applies to all. In a tie, the stricter does.
+  | weighted   // Each child takes a share of an adult, and the total is rounded up.
+
+pub data Ratios { mixed_ages: MixedAges, bands: List<Band> } where covers_every_age(bands)
+
+pub fn covers_every_age(bands: [Band]) -> Bool {
+  bands.size > 0
+    and bands[0].from_months == 0
+    and every i in 1..bands.size { bands[i - 1].from_months < bands[i].from_months }
+}
+
+// A child whose age isn't known gets the strictest ratio.
+pub fn Ratios.at_age(self, months: Size?) -> Ratio {
+  band = match months {
+    some(age) => @bands.last_where(band => band.from_months <= age)
+    none => @bands.min_by(band => band.ratio)
+  }
+
+  band?.ratio else panic("the first band starts at birth")
+}
+
+// `children` has each child's own ratio.
+pub fn adults_needed(rule: MixedAges, children: [Ratio]) -> Size {
+  // Whatever the rule, children are never left alone, and an empty room needs nobody.
+  claim (result == 0) == children.is_empty()
+
+  if children.is_empty() { return 0 }
+  match rule {
+    :strictest => by_strictest(children)
+    :majority => by_majority(children)
+    :weighted => by_weight(children)
+  }
+}
+
+fn by_strictest(children: [Ratio]) -> Size {
+  require children.size > 0
+
+  // That's enough for every child's ratio, and one fewer wouldn't be.
+  claim every ratio in children { result * ratio >= children.size }
+  claim any ratio in children { (result - 1) * ratio < children.size }
+
+  children.size.ceil_div(children.min() else panic("there is a child"))
+}
+
+fn by_majority(children: [Ratio]) -> Size {
+  require children.size > 0
+
+  commonest = Set.of(children)
+      .keys()
+      .min_by(ratio => (-children.count(other => other == ratio), ratio))
+    else panic("there is a child")
+  children.size.ceil_div(commonest)
+}
+
+fn by_weight(children: [Ratio]) -> Size {
+  spec parts = children.sum(ratio => share_of_adult(ratio))
+  claim (result - 1) * parts_per_adult < parts <= result * parts_per_adult
+
+  var total: i128 = 0
+  for ratio in children { total += share_of_adult(ratio) }
+  Int((total + parts_per_adult - 1) / parts_per_adult)
+}
+
+fn share_of_adult(ratio: Ratio) -> Int {
+  claim result * ratio == parts_per_adult
+
+  parts_per_adult / ratio
+}
