@@ -18,6 +18,7 @@ pub fn run(edit state: State, command: Command, sender: Str, now: Moment) -> Tex
       if event.at > now + max_clock_lead { fail Rejection.future }
       if not state.log.add(event) { return "OK duplicate\n" }
     }
+    :enter(entry) => state.register.enter(entry)
   }
 
   count_write(edit state, sender, time.date(now))

@@ -112,7 +112,17 @@ test "nothing is done for a caller without the right token" {
 
 test "a tablet can only send events" {
   with_server(() => {
-    for line in ["EVENTS 2027-01-07"] { expect send("door", line).starts_with("ERR forbidden ") }
+    for line in [
+      "EVENTS 2027-01-07",
+      "SETUP 2027-01-07",
+      "RATIOS 2027-01-01 weighted 0:40",
+      "ROOM 2027-01-01 red",
+      "ADULT 2027-01-01 ann",
+      "CHILD kit 2025-01-01",
+      "FORGET kit",
+    ] {
+      expect send("door", line).starts_with("ERR forbidden ")
+    }
   })
 }
 

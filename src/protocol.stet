@@ -2,14 +2,16 @@
 import time
 import ./events { Action, Event }
 import ./names { Name }
+import ./ratios { Band, MixedAges, Ratio, Ratios }
+import ./register { Entry }
 import ./rejection { Rejection }
 
 pub type Role = coordinator | tablet
 pub data Credentials { role: Role, token: Text }
 
 pub type Request = command(Command) | query(Query)
-pub type Command = record(Event)
-pub type Query = events(time.Date)
+pub type Command = record(Event) | enter(Entry)
+pub type Query = events(time.Date) | setup(time.Date)
 
 // Parses a connection's first line.
 pub fn parse_credentials(line: [u8]) -> Credentials? {
@@ -22,8 +24,37 @@ pub fn parse(line: [u8]) -> Request {
   words = text.words().list()
   match words {
     ["EVENTS", date] => :query(:events(parse_date(date)))
-    ["EVENTS", ..] => fail Rejection.arguments
+    ["SETUP", date] => :query(:setup(parse_date(date)))
+    ["RATIOS" | "ROOM" | "ADULT" | "CHILD" | "FORGET", ..] => :command(:enter(parse_entry(words)))
+    ["EVENTS" | "SETUP", ..] => fail Rejection.arguments
     else => :command(:record(parse_event(words)))
+  }
+}
+
+fn parse_entry(words: [Str]) -> Entry {
+  match words {
+    ["RATIOS", from, rule, ..] => :ratios(parse_date(from), parse_ratios(rule, words[3..]))
+    ["ROOM", from, name, ..] => :room(parse_date(from), parse_name(name), parse_names(words[3..]))
+    ["ADULT", from, name, ..] => :adult(parse_date(from), parse_name(name), parse_names(words[3..]))
+    ["CHILD", name, born] => :child(parse_name(name), parse_date(born))
+    ["FORGET", person] => :forget(parse_name(person))
+    else => fail Rejection.arguments
+  }
+}
+
+fn parse_ratios(rule: Str, words: [Str]) -> Ratios {
+  mixed_ages = MixedAges.from_name(rule) else fail Rejection.bad_ratios
+  var bands = words.map(word => parse_band(word) else fail Rejection.bad_ratios)
+  bands.sort_by(band => band.from_months)
+  if not ratios.covers_every_age(bands) { fail Rejection.bad_ratios }
+  Ratios { mixed_ages, bands }
+}
+
+fn parse_band(word: Str) -> Band? {
+  (months, children) = word.cut(':')
+  Band {
+    from_months: try Size.of(try months.parse_digits(10)),
+    ratio: try Ratio.of(try (try children).parse_digits(10)),
   }
 }
 
@@ -44,6 +75,11 @@ fn event_of(at: Str, person: Str, action: Action) -> Event {
 }
 
 fn parse_name(word: Str) -> Name { Name.of(word.lower_ascii()) else fail Rejection.bad_name }
+
+// Returns them sorted, without repeats.
+fn parse_names(words: [Str]) -> List<Name> {
+  Set.of(words.map(word => parse_name(word))).keys().sorted()
+}
 
 fn parse_time(word: Str) -> Moment { time.parse(word) else fail Rejection.bad_time }
 

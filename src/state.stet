@@ -3,12 +3,14 @@ import time
 import server/saved_state
 import server/store
 import ./event_log { EventLog }
+import ./register { Register }
 
 // How much a sender wrote on the last day (in UTC) that it wrote anything.
 pub data Usage { date: time.Date, writes: Int }
 
 pub type State {
   pub log: EventLog = EventLog(),
+  pub register: Register = Register(),
   pub usage: store.Table<Text, Usage> = store.Table(),
 }
 

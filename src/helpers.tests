@@ -1,0 +1,55 @@
+// Runs requests as talk.stet does, but with no network and no disk.
+import time
+import tzdata
+import ./commands
+import ./protocol
+import ./queries
+import ./state { State }
+
+// The time at which every request is sent.
+fn now() -> Moment {
+  time.parse("2027-12-01T12:00:00Z") else panic("that is a time")
+}
+
+pub fn send(edit state: State, line: Str) -> Text {
+  local = tzdata.load("Europe/London") else panic("that is a zone")
+  reply = match protocol.parse(line) {
+    :command(command) => commands.run(edit state, command, "maria", now())
+    :query(query) => queries.run(state, query, local)
+  }
+
+  reply.trim_end()
+}
+
+// Sends each line, after writing out a time such as @08:30 as that time on 2027-01-07.
+pub fn enter(edit state: State, lines: Str) {
+  for line in lines.lines() {
+    words = line.words().map(word => spell_out(word))
+    expect send(edit state, words.join(" ")).starts_with("OK")
+  }
+}
+
+fn spell_out(word: Str) -> Text {
+  clock = word.strip_prefix("@") else return word
+  if clock.size == 5 { "2027-01-07T{clock}:00Z" } else { "2027-01-07T{clock}Z" }
+}
+
+// A centre where one adult may have two babies (b1 to b5) or four older children (k1 to k5).
+pub fn centre() -> State {
+  var state = State {}
+  enter(edit state, """
+    RATIOS 2027-01-01 strictest 0:2 24:4
+    ROOM 2027-01-01 red first-aid
+    ROOM 2027-01-01 blue
+    ROOM 2027-01-01 green
+    ADULT 2027-01-01 ann first-aid
+    ADULT 2027-01-01 bea first-aid
+    ADULT 2027-01-01 cy
+    ADULT 2027-01-01 dee
+    """)
+  for n in 1..=5 {
+    enter(edit state, "CHILD b{n} 2026-06-01\nCHILD k{n} 2024-01-01")
+  }
+
+  state
+}

@@ -1,0 +1,77 @@
+// What the coordinator has entered. Ratios and qualifications apply from a date, so that a new rule
+// or a lapsed certificate doesn't rewrite the accounts of earlier days.
+import time { Date }
+import server/store
+import ./names { Name }
+import ./ratios { Ratios }
+import ./rejection { Rejection }
+
+pub type Entry =
+  | ratios(from: Date, ratios: Ratios)
+  | room(from: Date, name: Name, needs: List<Name>)
+  | adult(from: Date, name: Name, holds: List<Name>)
+  | child(name: Name, born: Date)
+  | forget(person: Name)
+
+// The entries that apply on one day. Each map is in order of name.
+pub data Setup {
+  ratios: Ratios?,
+  rooms: Map<Name, List<Name>>,   // the qualifications that each needs
+  adults: Map<Name, List<Name>>,  // the qualifications that each holds
+  children: Map<Name, Date>,      // when each was born
+}
+
+data Qualifications { names: List<Name> }
+data Child { born: Date }
+
+type QualificationHistory = store.Table<(Name, Date), Qualifications>
+
+pub type Register {
+  ratios: store.Table<Date, Ratios> = store.Table(),
+  rooms: QualificationHistory = store.Table(),
+  adults: QualificationHistory = store.Table(),
+  children: store.Table<Name, Child> = store.Table(),
+}
+
+pub Register is store.Tables
+
+pub fn Register.new() -> Register { Register {} }
+
+pub fn Register.enter(edit self, entry: Entry) {
+  match entry {
+    :ratios(from, ratios) => @ratios.put(from, ratios)
+    :room(from, name, needs) => @rooms.put((name, from), Qualifications { names: needs })
+    :adult(from, name, holds) => {
+      if @children.has(name) { fail Rejection.name_taken }
+      @adults.put((name, from), Qualifications { names: holds })
+    }
+    :child(name, born) => {
+      if @adults.count_under(name) > 0 { fail Rejection.name_taken }
+      @children.put(name, Child { born })
+    }
+    :forget(person) => {
+      @children.remove(person)
+      for key in @adults.all().under(person).keys() { @adults.remove(key) }
+    }
+  }
+}
+
+pub fn Register.on(self, date: Date) -> Setup {
+  var latest_ratios = @ratios.all().through(date).reversed()
+  Setup {
+    ratios: latest_ratios.next()?.value(),
+    rooms: in_force(@rooms, date),
+    adults: in_force(@adults, date),
+    children: Map.of_pairs(@children.all().map(row => (row.key(), row.value().born))),
+  }
+}
+
+fn in_force(history: QualificationHistory, date: Date) -> Map<Name, List<Name>> {
+  var latest = Map<Name, List<Name>>()
+  for row in history.all() {
+    (name, from) = row.key()
+    if from <= date { latest[name] = row.value().names }
+  }
+
+  latest
+}

@@ -1,0 +1,44 @@
+import ./helpers { centre, enter, send }
+import ./state { State }
+
+test "an entry applies from its date until the next, whichever was entered first" {
+  var state = State {}
+  enter(edit state, """
+    RATIOS 2027-02-01 weighted 0:4
+    RATIOS 2027-01-01 strictest 24:5 0:3
+    ROOM 2027-01-01 red
+    ROOM 2027-02-01 red lead first-aid lead
+    ADULT 2027-02-01 ann
+    ADULT 2027-01-01 ann first-aid
+    """)
+  expect send(edit state, "SETUP 2026-12-31") == "OK 0"
+  expect send(edit state, "SETUP 2027-01-31")
+    == "OK 3\nratios strictest 0:3 24:5\nroom red\nadult ann first-aid"
+  expect send(edit state, "SETUP 2027-02-01")
+    == "OK 3\nratios weighted 0:4\nroom red first-aid lead\nadult ann"
+}
+
+test "a name is a child's or an adult's until it's forgotten" {
+  var state = centre()
+  expect send(edit state, "CHILD ann 2025-01-01") fails :name_taken
+  expect send(edit state, "ADULT 2027-01-01 b1") fails :name_taken
+
+  enter(edit state, "FORGET ann\nCHILD ann 2025-01-01\nFORGET b1\nADULT 2027-01-01 b1")
+  setup = send(edit state, "SETUP 2027-01-07")
+  expect setup.lines().filter(line => line.contains("ann") or line.contains("b1"))
+    == ["adult b1", "child ann 2025-01-01"]
+}
+
+test "ratios have to give every age one ratio" {
+  var state = State {}
+  bad = each(
+    "weighted",
+    "weighted 12:3",
+    "weighted 0:3 0:4",
+    "weighted 0:0",
+    "weighted 0:41",
+    "weighted 0",
+    "oldest 0:3",
+  )
+  expect send(edit state, "RATIOS 2027-01-01 {bad}") fails :bad_ratios
+}
