@@ -12,6 +12,18 @@ pub type Action =
 
 pub data Event { at: Moment, person: Name, action: Action }
 
+// The room that the person is in afterward.
+pub fn Action.room(self) -> Name? {
+  match self {
+    :arrive(room) | :move(room) | :end_break(room) => room
+    :start_break | :leave => none
+  }
+}
+
+pub fn Action.enters(self, room: Name) -> Bool {
+  self is :arrive(entered) | :move(entered) | :end_break(entered) and entered == room
+}
+
 // The line that a tablet sends for this event.
 pub fn Event.line(self) -> Text {
   when_and_who = "{time.Timestamp.of(@at)} {@person}"

@@ -114,6 +114,7 @@ test "a tablet can only send events" {
   with_server(() => {
     for line in [
       "EVENTS 2027-01-07",
+      "WHO 2027-01-07T08:00:00Z",
       "SETUP 2027-01-07",
       "RATIOS 2027-01-01 weighted 0:40",
       "ROOM 2027-01-01 red",

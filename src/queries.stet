@@ -1,15 +1,18 @@
 // The requests that only read.
 import zone { Zone }
+import ./attendance { Attendance }
 import ./days { Day }
 import ./protocol { Query }
 import ./register { Setup }
 import ./state { State }
+import ./whereabouts { Kind }
 
 // Returns the reply.
 pub fn run(state: State, query: Query, local: Zone) -> Text {
   lines = match query {
     :events(date) => state.log.during(Day.of(date, local)).map(event => event.line())
     :setup(date) => setup_lines(state.register.on(date))
+    :who(at) => who_lines(state, Day.of(local.to_local(at).date, local), at)
   }
 
   var reply = "OK {lines.size}\n"
@@ -27,5 +30,22 @@ fn setup_lines(setup: Setup) -> List<Text> {
   for name, needs in setup.rooms { lines.push("room {name} {needs.join(" ")}".trim_end()) }
   for name, holds in setup.adults { lines.push("adult {name} {holds.join(" ")}".trim_end()) }
   for name, born in setup.children { lines.push("child {name} {born}") }
+  lines
+}
+
+fn who_lines(state: State, day: Day, at: Moment) -> List<Text> {
+  setup = state.register.on(day.date)
+  var present = Attendance.at_midnight(setup, state.log.last_before(day))
+  for event in state.log.during(day) {
+    if event.at <= at { present.observe(setup, event) }
+  }
+
+  var lines = List<Text>()
+  for room in present.rooms() {
+    for kind in Kind.all {
+      for name in present.in_room(room, kind) { lines.push("{room} {kind.name} {name}") }
+    }
+  }
+
   lines
 }

@@ -5,6 +5,7 @@ import server/store
 import ./names { Name }
 import ./ratios { Ratios }
 import ./rejection { Rejection }
+import ./whereabouts { Kind }
 
 pub type Entry =
   | ratios(from: Date, ratios: Ratios)
@@ -19,6 +20,11 @@ pub data Setup {
   rooms: Map<Name, List<Name>>,   // the qualifications that each needs
   adults: Map<Name, List<Name>>,  // the qualifications that each holds
   children: Map<Name, Date>,      // when each was born
+}
+
+// A stranger is taken for a child, since taking them for an adult could hide a shortage.
+pub fn Setup.kind_of(self, person: Name) -> Kind {
+  if @adults.has(person) { :adult } else { :child }
 }
 
 data Qualifications { names: List<Name> }
