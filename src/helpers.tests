@@ -15,7 +15,7 @@ pub fn send(edit state: State, line: Str) -> Text {
   local = tzdata.load("Europe/London") else panic("that is a zone")
   reply = match protocol.parse(line) {
     :command(command) => commands.run(edit state, command, "maria", now())
-    :query(query) => queries.run(state, query, local)
+    :query(query) => queries.run(state, query, local, now())
   }
 
   reply.trim_end()
@@ -52,4 +52,11 @@ pub fn centre() -> State {
   }
 
   state
+}
+
+// The account that `centre` gives after these lines, without the count that comes before it.
+pub fn account_of(lines: Str, date: Str = "2027-01-07") -> Text {
+  var state = centre()
+  enter(edit state, lines)
+  send(edit state, "ACCOUNT {date}").lines()[1..].join("\n")
 }

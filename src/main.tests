@@ -115,6 +115,7 @@ test "a tablet can only send events" {
     for line in [
       "EVENTS 2027-01-07",
       "WHO 2027-01-07T08:00:00Z",
+      "ACCOUNT 2027-01-07",
       "SETUP 2027-01-07",
       "RATIOS 2027-01-01 weighted 0:40",
       "ROOM 2027-01-01 red",

@@ -11,7 +11,7 @@ pub data Credentials { role: Role, token: Text }
 
 pub type Request = command(Command) | query(Query)
 pub type Command = record(Event) | enter(Entry)
-pub type Query = events(time.Date) | setup(time.Date) | who(Moment)
+pub type Query = events(time.Date) | setup(time.Date) | who(Moment) | account(time.Date)
 
 // Parses a connection's first line.
 pub fn parse_credentials(line: [u8]) -> Credentials? {
@@ -26,8 +26,9 @@ pub fn parse(line: [u8]) -> Request {
     ["EVENTS", date] => :query(:events(parse_date(date)))
     ["SETUP", date] => :query(:setup(parse_date(date)))
     ["WHO", at] => :query(:who(parse_time(at)))
+    ["ACCOUNT", date] => :query(:account(parse_date(date)))
     ["RATIOS" | "ROOM" | "ADULT" | "CHILD" | "FORGET", ..] => :command(:enter(parse_entry(words)))
-    ["EVENTS" | "SETUP" | "WHO", ..] => fail Rejection.arguments
+    ["EVENTS" | "SETUP" | "WHO" | "ACCOUNT", ..] => fail Rejection.arguments
     else => :command(:record(parse_event(words)))
   }
 }

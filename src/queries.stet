@@ -1,23 +1,41 @@
 // The requests that only read.
 import zone { Zone }
+import ./account { Records }
 import ./attendance { Attendance }
 import ./days { Day }
 import ./protocol { Query }
 import ./register { Setup }
+import ./rejection { Rejection }
+import ./report
 import ./state { State }
 import ./whereabouts { Kind }
 
 // Returns the reply.
-pub fn run(state: State, query: Query, local: Zone) -> Text {
+pub fn run(state: State, query: Query, local: Zone, now: Moment) -> Text {
   lines = match query {
     :events(date) => state.log.during(Day.of(date, local)).map(event => event.line())
     :setup(date) => setup_lines(state.register.on(date))
     :who(at) => who_lines(state, Day.of(local.to_local(at).date, local), at)
+    :account(date) => report.lines(records_of(state, Day.of(date, local), now), local)
   }
 
   var reply = "OK {lines.size}\n"
   for line in lines { reply.add("{line}\n") }
   reply
+}
+
+pub fn records_of(state: State, day: Day, now: Moment) -> Records {
+  if day.start >= now { fail Rejection.future }
+  setup = state.register.on(day.date)
+  ratios = setup.ratios else fail Rejection.no_ratios
+  Records {
+    day,
+    until: min(day.end, now),
+    setup,
+    ratios,
+    earlier: state.log.last_before(day),
+    events: state.log.during(day).filter(event => event.at < now),
+  }
 }
 
 fn setup_lines(setup: Setup) -> List<Text> {

@@ -10,6 +10,7 @@ pub table Rejection | ends_connection: Bool | explanation: Str {
   bad_date          | false                 | "write a date as 2027-01-07"
   bad_ratios        | false                 | "give a rule, then MONTHS:CHILDREN (1 to 40) from 0 months"
   name_taken        | false                 | "a child and an adult can't share a name"
+  no_ratios         | false                 | "no RATIOS apply on that day"
   future            | false                 | "that is still to come, by the server's clock"
   quota             | false                 | "this sender has written too much today, so send it again tomorrow"
   down              | true                  | "the server can't do that now, so send it again later"

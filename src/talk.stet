@@ -59,7 +59,10 @@ fn carry_out(caller: Caller, request: protocol.Request, local: Zone) -> Text {
     :command(command) => database.change(rules.no_caller(), (state, tx) => {
       commands.run(edit state, command, caller.name, tx.now)
     })
-    :query(query) => store.read_state(database.state(), state => queries.run(state, query, local))
+    :query(query) => {
+      now = Clock.now()
+      store.read_state(database.state(), state => queries.run(state, query, local, now))
+    }
   }
 }
 

@@ -1,0 +1,78 @@
+// Puts a day's account into words for the coordinator.
+import zone { Zone }
+import ./account { Account, Records, Spell }
+import ./days { Day }
+import ./rooms { Room }
+
+pub fn lines(records: Records, local: Zone) -> List<Text> {
+  clock = WallClock { day: records.day, local }
+  so_far: Text = if records.until < records.day.end {
+    ", until {clock.show(records.until)}"
+  } else {
+    ""
+  }
+
+  var out: List<Text> = ["Account of {records.day.date}{so_far}"]
+
+  found = Account.of(records)
+  for name in found.spells.keys().sorted() {
+    spells = found.spells[name]
+    if spells.is_empty() {
+      out.push("{name}: never short")
+    } else {
+      out.push("{name}: short in {minutes(spells)}")
+      add_stretches(edit out, spells, clock)
+    }
+  }
+
+  out
+}
+
+// A stretch is a run of spells with no gap between them.
+fn add_stretches(edit out: List<Text>, spells: [Spell], clock: WallClock) {
+  var first = 0
+  for index, spell in spells {
+    if spells.get(index + 1)?.start == spell.end { continue }
+    stretch = spells[first..index + 1]
+    out.push("  SHORT {clock.span(stretch[0].start, spell.end)} ({minutes(stretch)})")
+    for part in stretch { add_spell(edit out, part, clock) }
+    first = index + 1
+  }
+}
+
+fn add_spell(edit out: List<Text>, spell: Spell, clock: WallClock) {
+  room = spell.shortage.room
+  children = room.children.with_noun("child", "children")
+  adults: Text = if room.adults.is_empty() {
+    "no adult"
+  } else {
+    room.adults.map(adult => adult.name).join(", ")
+  }
+
+  out.push("    {clock.span(spell.start, spell.end)} {children} with {adults}; lacks {lack(room)}")
+}
+
+fn lack(room: Room) -> Text {
+  var missing = List<Text>()
+  if room.missing_adults() > 0 {
+    missing.push(room.missing_adults().with_noun("adult", "adults"))
+  }
+
+  for qualification in room.missing_qualifications() { missing.push(qualification) }
+  missing.join(", ")
+}
+
+fn minutes(spells: [Spell]) -> Text { account.minutes_in(spells).with_noun("minute", "minutes") }
+
+type WallClock { day: Day, local: Zone }
+
+fn WallClock.show(self, at: Moment) -> Text {
+  if at == @day.end { return "24:00" }
+  seconds = if at.micros() % 1m.micros() == 0 { "" } else { ":%S" }
+
+  // On a day when the clocks change, a time needs its offset, since 01:30 may happen twice.
+  offset = if @day.end - @day.start == 24h { "" } else { "(%z)" }
+  @local.format("%H:%M{seconds}{offset}", at)
+}
+
+fn WallClock.span(self, start: Moment, end: Moment) -> Text { "{@show(start)}-{@show(end)}" }

@@ -1,0 +1,73 @@
+import ./helpers { account_of, centre, enter, send }
+
+fn stretches(events: Str, date: Str = "2027-01-07") -> List<Text> {
+  account_of(events, date)
+    .lines()
+    .filter_map(line => line.strip_prefix("  SHORT ").map(rest => "{rest}"))
+}
+
+test "a stretch is split wherever what the room lacked changed" {
+  events = """
+    ARRIVE @08:00 ann red
+    ARRIVE @08:00 b1 red
+    ARRIVE @08:00 k1 red
+    ARRIVE @09:00 k2 red
+    BREAK @09:10 ann
+    RETURN @09:25 ann red
+    LEAVE @09:25 b1
+    """
+  expect account_of(events) == """
+    Account of 2027-01-07
+    blue: never short
+    green: never short
+    red: short in 25 minutes
+      SHORT 09:00-09:25 (25 minutes)
+        09:00-09:10 3 children with ann; lacks 1 adult
+        09:10-09:25 3 children with no adult; lacks 2 adults, first-aid
+    """
+}
+
+test "a room with enough adults is short without its qualification" {
+  expect account_of("ARRIVE @08:00 cy red\nARRIVE @09:00 b1 red\nARRIVE @10:00 ann red")
+    .contains("09:00-10:00 1 child with cy; lacks first-aid")
+}
+
+test "a handover at one instant leaves no gap" {
+  expect stretches(
+    "ARRIVE @08:00 ann red\nARRIVE @08:00 b1 red\nLEAVE @12:00 ann\nARRIVE @12:00 bea red"
+  ).is_empty()
+}
+
+test "a minute counts once if the room was short in any part of it" {
+  events = "ARRIVE @08:00:50 b1 red\nLEAVE @08:01:10 b1\nARRIVE @08:01:30 b1 red\nLEAVE @08:02 b1"
+  expect stretches(events) == ["08:00:50-08:01:10 (2 minutes)", "08:01:30-08:02 (1 minute)"]
+  expect account_of(events).contains("red: short in 2 minutes")
+}
+
+test "a child who was never signed out leaves the room short on later days, however long they are" {
+  events = "ARRIVE @08:00 ann red\nARRIVE @08:00 b1 red\nLEAVE @18:00 ann"
+  expect stretches(events) == ["18:00-24:00 (360 minutes)"]
+  expect stretches(events, "2027-01-08") == ["00:00-24:00 (1,440 minutes)"]
+  expect stretches(events, "2027-03-28") == ["00:00(+0000)-24:00 (1,380 minutes)"]
+  expect stretches(events, "2027-10-31") == ["00:00(+0100)-24:00 (1,500 minutes)"]
+}
+
+test "today's account stops at the present" {
+  events = "ARRIVE 2027-12-01T11:00:00Z b1 red\nLEAVE 2027-12-01T12:03:00Z b1"
+  expect stretches(events, "2027-12-01") == ["11:00-12:00 (60 minutes)"]
+  expect account_of(events, "2027-12-01").starts_with("Account of 2027-12-01, until 12:00\n")
+}
+
+test "a child's ratio changes on their birthday, and is the strictest if their age isn't known" {
+  events =
+    "ARRIVE @08:00 cy blue\nARRIVE @08:00 k1 blue\nARRIVE @08:00 k2 blue\nARRIVE @08:00 zed blue"
+  expect stretches("CHILD zed 2025-01-07\n{events}").is_empty()
+  expect stretches("CHILD zed {each("2025-01-08", "2072-01-01")}\n{events}").size == 1
+  expect stretches(events).size == 1
+}
+
+test "there's no account of a day without ratios, or of one that hasn't begun" {
+  var state = centre()
+  expect send(edit state, "ACCOUNT {each("2026-12-31", "0000-01-01")}") fails :no_ratios
+  expect send(edit state, "ACCOUNT {each("2027-12-02", "9999-12-31")}") fails :future
+}
