@@ -1,5 +1,6 @@
 // Replays a day, and finds when each room was short.
 import ./attendance { Attendance }
+import ./cover { Shortage }
 import ./days { Day }
 import ./events { Event }
 import ./names { Name }
@@ -16,8 +17,6 @@ pub data Records {
   earlier: List<Event>,  // each person's last events before the day
   events: List<Event>,   // from the day's start to just before `until`, in order of time
 }
-
-pub data Shortage { room: Room }
 
 // A time in which a room was short in one unchanging way. `end` isn't part of it.
 pub data Spell { start: Moment, end: Moment, shortage: Shortage }
@@ -79,10 +78,11 @@ pub fn Records.age_in_months(self, child: Name) -> Size? {
 // Adds a time in which nobody moved.
 fn Account.add_period(edit self, start: Moment, end: Moment, all_rooms: [Room]) {
   for room in all_rooms {
-    edit spells = @spells.get_or_insert(room.name, [])
-    if not room.is_short() { continue }
+    if not @spells.has(room.name) { @spells[room.name] = [] }
+  }
 
-    shortage = Shortage { room }
+  for shortage in cover.shortages(all_rooms) {
+    edit spells = @spells[shortage.room.name]
     if edit spells.last() is some(last) and last.end == start and last.shortage == shortage {
       last.end = end
     } else {

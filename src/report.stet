@@ -1,6 +1,7 @@
 // Puts a day's account into words for the coordinator.
 import zone { Zone }
 import ./account { Account, Records, Spell }
+import ./cover { Cover, Helper }
 import ./days { Day }
 import ./rooms { Room }
 
@@ -50,6 +51,22 @@ fn add_spell(edit out: List<Text>, spell: Spell, clock: WallClock) {
   }
 
   out.push("    {clock.span(spell.start, spell.end)} {children} with {adults}; lacks {lack(room)}")
+
+  help = spell.shortage.cover
+  out.push("      {suggestion(help)}")
+  if help.spare.any(helper => not help.suggested.has(helper)) {
+    out.push("      could spare any one of: {list_helpers(help.spare)}")
+  }
+}
+
+fn suggestion(help: Cover) -> Text {
+  if help.spare.is_empty() { return "nobody could be spared" }
+  if help.suggested.is_empty() { return "no cover left after the other short rooms" }
+  "{if help.is_complete { "cover" } else { "partial cover" }}: {list_helpers(help.suggested)}"
+}
+
+fn list_helpers(adults: [Helper]) -> Text {
+  adults.map(helper => "{helper.adult.name} from {helper.from}").join(", ")
 }
 
 fn lack(room: Room) -> Text {

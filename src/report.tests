@@ -23,7 +23,9 @@ test "a stretch is split wherever what the room lacked changed" {
     red: short in 25 minutes
       SHORT 09:00-09:25 (25 minutes)
         09:00-09:10 3 children with ann; lacks 1 adult
+          nobody could be spared
         09:10-09:25 3 children with no adult; lacks 2 adults, first-aid
+          nobody could be spared
     """
 }
 

@@ -11,8 +11,33 @@ pub data Room {
   qualifications_needed: List<Name>,
 }
 
+// What it means for a room to have enough staff, if these are its adults.
+pub spec fn Room.is_staffed_by(self, staff: [Adult]) -> Bool {
+  staff.size >= @adults_needed
+    and (@children == 0 or every needed in @qualifications_needed {
+      any adult in staff { adult.holds.has(needed) }
+    })
+}
+
 pub fn Room.is_short(self) -> Bool {
+  claim result == not @is_staffed_by(@adults)
+
   @adults.size < @adults_needed or @qualifications_needed.any(needed => @lacks(needed))
+}
+
+pub fn Room.copes_without(self, gone: [Name]) -> Bool {
+  claim result == @is_staffed_by(@adults.filter(adult => not gone.has(adult.name)))
+
+  not Room { ..self, adults: @adults.filter(adult => not gone.has(adult.name)) }.is_short()
+}
+
+pub fn Room.is_helped_by(self, adult: Adult) -> Bool {
+  @missing_adults() > 0 or @gaps_filled_by(adult) > 0
+}
+
+// How many of the room's missing qualifications this adult holds.
+pub fn Room.gaps_filled_by(self, adult: Adult) -> Size {
+  @qualifications_needed.count(needed => adult.holds.has(needed) and @lacks(needed))
 }
 
 pub fn Room.missing_adults(self) -> Size { max(@adults_needed - @adults.size, 0) }
