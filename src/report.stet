@@ -3,6 +3,7 @@ import zone { Zone }
 import ./account { Account, Records, Spell }
 import ./cover { Cover, Helper }
 import ./days { Day }
+import ./doubts { Doubt }
 import ./rooms { Room }
 
 pub fn lines(records: Records, local: Zone) -> List<Text> {
@@ -26,6 +27,7 @@ pub fn lines(records: Records, local: Zone) -> List<Text> {
     }
   }
 
+  for doubt in doubts.find(records) { out.push("check: {explain(doubt, clock)}") }
   out
 }
 
@@ -77,6 +79,24 @@ fn lack(room: Room) -> Text {
 
   for qualification in room.missing_qualifications() { missing.push(qualification) }
   missing.join(", ")
+}
+
+fn explain(doubt: Doubt, clock: WallClock) -> Text {
+  match doubt {
+    :unknown_room(room) =>
+      "room {room} isn't entered for this day, so no qualification is asked of it"
+    :unknown_age(child) =>
+      "{child} isn't entered for this day, so counts as a child at the strictest ratio"
+    :carried_over(child) => "{child} still counts as present from an earlier day"
+    :ignored_break(child, at) => "{child} is a child, so the break at {clock.show(at)} is ignored"
+    :conflict(person, kind, at) => {
+      place = if kind is :adult { "no room" } else { "each room named" }
+      "{person} has events at {clock.show(at)} that disagree, so counts in {place} until the next"
+    }
+    :no_arrival(person, at) =>
+      "{person} has an event at {clock.show(at)} without having been signed in"
+    :no_departure(person) => "{person} was never signed out"
+  }
 }
 
 fn minutes(spells: [Spell]) -> Text { account.minutes_in(spells).with_noun("minute", "minutes") }

@@ -26,6 +26,9 @@ test "a stretch is split wherever what the room lacked changed" {
           nobody could be spared
         09:10-09:25 3 children with no adult; lacks 2 adults, first-aid
           nobody could be spared
+    check: ann was never signed out
+    check: k1 was never signed out
+    check: k2 was never signed out
     """
 }
 
