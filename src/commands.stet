@@ -13,16 +13,22 @@ const max_daily_writes = 10_000
 
 // Returns the reply. `sender` is the name that goes with the caller's token.
 pub fn run(edit state: State, command: Command, sender: Str, now: Moment) -> Text {
+  var reply = "OK\n"
   match command {
     :record(event) => {
       if event.at > now + max_clock_lead { fail Rejection.future }
       if not state.log.add(event) { return "OK duplicate\n" }
     }
+    :void(event) => match state.log.void(event) {
+      :voided => {}
+      :already_void => return "OK duplicate\n"
+      :not_yet_seen => reply = "OK unseen\n"
+    }
     :enter(entry) => state.register.enter(entry)
   }
 
   count_write(edit state, sender, time.date(now))
-  "OK\n"
+  reply
 }
 
 fn count_write(edit state: State, sender: Str, today: time.Date) {

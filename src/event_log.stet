@@ -7,14 +7,16 @@ import ./names { Name }
 import ./whereabouts
 
 type EventKey = (Moment, Name, Text)
-data Entry { action: Action }
+data Entry { action: Action, is_void: Bool = false }
 
 data Indexes { person: store.Index<Text> }
 
 Indexes is store.Indexes<EventKey, Entry> {
   fn add_keys(edit self, key: EventKey, entry: Entry) {
     // This index only serves to carry children over midnight, and breaks don't apply to them.
-    if whereabouts.applies(event_of(key, entry), :child) { @person.add(key.1) }
+    if not entry.is_void and whereabouts.applies(event_of(key, entry), :child) {
+      @person.add(key.1)
+    }
   }
 }
 
@@ -45,9 +47,34 @@ pub fn EventLog.add(edit self, event: Event) -> Bool {
   true
 }
 
-// A day's events, in order of time.
+pub type VoidOutcome = voided | already_void | not_yet_seen
+
+// The event stays in the log, so a tablet that sends it later can't bring it back.
+pub fn EventLog.void(edit self, event: Event) -> VoidOutcome {
+  key = key_of(event)
+  previous = @entries.get(key)
+  if previous is some(entry) and entry.is_void { return :already_void }
+  @entries.put(key, Entry { action: event.action, is_void: true })
+  if previous is none { :not_yet_seen } else { :voided }
+}
+
+pub fn EventLog.keeps_all_of(self, before: EventLog) -> Bool {
+  @entries.all_changes(before.entries, (_, _, entry) => entry is not none)
+}
+
+pub data Logged { event: Event, is_void: Bool }
+
+// All that was logged for a day, in order of time.
+pub fn EventLog.logged(self, day: Day) -> List<Logged> {
+  @entries.all().from(day.start).before(day.end).map(row => {
+    entry = row.value()
+    Logged { event: event_of(row.key(), entry), is_void: entry.is_void }
+  })
+}
+
+// A day's events in order of time, without those that are void.
 pub fn EventLog.during(self, day: Day) -> List<Event> {
-  @entries.all().from(day.start).before(day.end).map(row => event_of(row.key(), row.value()))
+  @logged(day).filter(logged => not logged.is_void).map(logged => logged.event)
 }
 
 // Each person's last event before a day, however long ago, leaving out breaks. A person has several

@@ -122,6 +122,7 @@ test "a tablet can only send events" {
       "ADULT 2027-01-01 ann",
       "CHILD kit 2025-01-01",
       "FORGET kit",
+      "VOID LEAVE 2027-01-07T08:00:00Z kit",
     ] {
       expect send("door", line).starts_with("ERR forbidden ")
     }

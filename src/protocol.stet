@@ -10,7 +10,7 @@ pub type Role = coordinator | tablet
 pub data Credentials { role: Role, token: Text }
 
 pub type Request = command(Command) | query(Query)
-pub type Command = record(Event) | enter(Entry)
+pub type Command = record(Event) | void(Event) | enter(Entry)
 pub type Query = events(time.Date) | setup(time.Date) | who(Moment) | account(time.Date)
 
 // Parses a connection's first line.
@@ -27,8 +27,9 @@ pub fn parse(line: [u8]) -> Request {
     ["SETUP", date] => :query(:setup(parse_date(date)))
     ["WHO", at] => :query(:who(parse_time(at)))
     ["ACCOUNT", date] => :query(:account(parse_date(date)))
+    ["VOID", _, ..] => :command(:void(parse_event(words[1..])))
     ["RATIOS" | "ROOM" | "ADULT" | "CHILD" | "FORGET", ..] => :command(:enter(parse_entry(words)))
-    ["EVENTS" | "SETUP" | "WHO" | "ACCOUNT", ..] => fail Rejection.arguments
+    ["EVENTS" | "SETUP" | "WHO" | "ACCOUNT" | "VOID", ..] => fail Rejection.arguments
     else => :command(:record(parse_event(words)))
   }
 }

@@ -3,6 +3,7 @@ import zone { Zone }
 import ./account { Records }
 import ./attendance { Attendance }
 import ./days { Day }
+import ./event_log { Logged }
 import ./protocol { Query }
 import ./register { Setup }
 import ./rejection { Rejection }
@@ -13,7 +14,7 @@ import ./whereabouts { Kind }
 // Returns the reply.
 pub fn run(state: State, query: Query, local: Zone, now: Moment) -> Text {
   lines = match query {
-    :events(date) => state.log.during(Day.of(date, local)).map(event => event.line())
+    :events(date) => state.log.logged(Day.of(date, local)).map(logged => event_line(logged))
     :setup(date) => setup_lines(state.register.on(date))
     :who(at) => who_lines(state, Day.of(local.to_local(at).date, local), at)
     :account(date) => report.lines(records_of(state, Day.of(date, local), now), local)
@@ -36,6 +37,10 @@ pub fn records_of(state: State, day: Day, now: Moment) -> Records {
     earlier: state.log.last_before(day),
     events: state.log.during(day).filter(event => event.at < now),
   }
+}
+
+fn event_line(logged: Logged) -> Text {
+  if logged.is_void { "VOID {logged.event.line()}" } else { logged.event.line() }
 }
 
 fn setup_lines(setup: Setup) -> List<Text> {

@@ -17,7 +17,9 @@ pub type State {
 pub State is store.Tables
 
 pub State is saved_state.Stored {
-  fn rules(_before: State, _after: State, edit _tx: saved_state.Tx) {}
+  fn rules(before: State, after: State, edit tx: saved_state.Tx) {
+    tx.guard_rule("an event is never removed", after.log.keeps_all_of(before.log))
+  }
 }
 
 pub const database = saved_state.Database<State>.new()
