@@ -1,0 +1,98 @@
+#!/usr/bin/env python3
+"""Runs the built server at a large centre's size: 40 rooms, 120 adults and 640 children.
+
+Forty connections send one tablet's whole daily quota at once, in a shuffled order. The server is
+then killed, and has to give the same account after a restart.
+"""
+import os
+import random
+import socket
+import subprocess
+import time
+from concurrent.futures import ThreadPoolExecutor
+from contextlib import contextmanager
+
+PORT = int(os.environ["PORT"])
+TOKENS = {"coordinator": "coordinator-token-1234", "tablet": "front-door-token-1234"}
+DATE = "2025-01-07"
+ROOMS = 40
+TRIPS = 100  # How often a child steps out of each room and back.
+
+
+@contextmanager
+def running_server():
+    settings = {f"{role.upper()}_TOKENS": f"{role}:{token}" for role, token in TOKENS.items()}
+    command = [os.environ["PROGRAM"], "--listen", f"127.0.0.1:{PORT}", "--zone", "Europe/London"]
+    with subprocess.Popen(command, env=os.environ | settings, stdout=subprocess.PIPE) as server:
+        try:
+            assert server.stdout.readline().startswith(b"listening")
+            yield server
+        finally:
+            server.kill()
+
+
+def send(role, lines):
+    """Sends lines on a new connection, and returns all that comes back after the sign-in."""
+    with socket.create_connection(("127.0.0.1", PORT), timeout=120) as connection:
+        request = [f"AUTH {role} {TOKENS[role]}", *lines, ""]
+        connection.sendall("\n".join(request).encode())
+        connection.shutdown(socket.SHUT_WR)
+        replies = connection.makefile().read().splitlines()
+    assert replies[0] == "OK", replies[0]
+    return replies[1:]
+
+
+def at(hour, seconds):
+    return f"{DATE}T{time.strftime('%H:%M:%S', time.gmtime(hour * 3600 + seconds))}Z"
+
+
+def setup_of(n):
+    yield f"ROOM {DATE} room{n} first-aid"
+    for adult in range(3):
+        yield f"ADULT {DATE} adult{n}-{adult} first-aid"
+    for child in range(16):
+        yield f"CHILD child{n}-{child} 2021-06-01"
+
+
+def events_of(n):
+    """A room needs two of its three adults, and two of them take half an hour's break together."""
+    for adult in range(3):
+        name = f"adult{n}-{adult}"
+        yield f"ARRIVE {at(7, n)} {name} room{n}"
+        yield f"LEAVE {at(18, n)} {name}"
+        for hour in [9 + adult, 13 if adult == 0 else 12]:
+            yield f"BREAK {at(hour, n * 60)} {name}"
+            yield f"RETURN {at(hour, n * 60 + 1800)} {name} room{n}"
+    for child in range(16):
+        yield f"ARRIVE {at(8, n * 16 + child)} child{n}-{child} room{n}"
+        yield f"LEAVE {at(17, n * 16 + child)} child{n}-{child}"
+    for trip in range(TRIPS):
+        yield f"LEAVE {at(11, trip * 100 + n)} child{n}-0"
+        yield f"ARRIVE {at(11, trip * 100 + n + 50)} child{n}-0 room{n}"
+
+
+setup = [f"RATIOS {DATE} weighted 0:3 36:8"] + [line for n in range(ROOMS) for line in setup_of(n)]
+events = [line for n in range(ROOMS) for line in events_of(n)]
+assert len(events) == 10_000
+random.Random(1).shuffle(events)
+
+with running_server():
+    assert send("coordinator", setup) == ["OK"] * len(setup)
+    began = time.monotonic()
+    with ThreadPoolExecutor(ROOMS) as pool:
+        for replies in pool.map(lambda n: send("tablet", events[n::ROOMS]), range(ROOMS)):
+            assert replies == ["OK"] * (len(events) // ROOMS), set(replies)
+
+    saved = time.monotonic()
+    account = send("coordinator", [f"ACCOUNT {DATE}"])
+    print(f"saving took {saved - began:.1f} s, and the account {time.monotonic() - saved:.1f} s")
+
+assert account[0] == f"OK {len(account) - 1}"
+headings = [line for line in account[2:] if not line.startswith(" ")]
+assert sorted(headings) == sorted(f"room{n}: short in 30 minutes" for n in range(ROOMS)), headings
+
+with running_server() as server:
+    assert send("coordinator", [f"ACCOUNT {DATE}"]) == account
+    assert sorted(send("coordinator", [f"EVENTS {DATE}"])[1:]) == sorted(events)
+    server.terminate()
+    assert server.wait(20) == 0
