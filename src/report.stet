@@ -31,20 +31,19 @@ pub fn lines(records: Records, local: Zone) -> List<Text> {
   out
 }
 
-// A stretch is a run of spells with no gap between them.
 fn add_stretches(edit out: List<Text>, spells: [Spell], clock: WallClock) {
-  var first = 0
-  for index, spell in spells {
-    if spells.get(index + 1)?.start == spell.end { continue }
-    stretch = spells[first..index + 1]
-    out.push("  SHORT {clock.span(stretch[0].start, spell.end)} ({minutes(stretch)})")
-    for part in stretch { add_spell(edit out, part, clock) }
-    first = index + 1
+  for span in joined(spells.map(spell => Span { start: spell.start, end: spell.end })) {
+    stretch = spells.filter(spell => span.start <= spell.start < span.end)
+    out.push("  SHORT {clock.span(span)} ({minutes(stretch)})")
+    for part in stretch.chunks_by(spell => spell.shortage.room) {
+      out.push("    {clock.span(span_of(part))} {describe(part[0].shortage.room)}")
+      add_suggestions(edit out, part, clock)
+      add_spare_adults(edit out, part, clock)
+    }
   }
 }
 
-fn add_spell(edit out: List<Text>, spell: Spell, clock: WallClock) {
-  room = spell.shortage.room
+fn describe(room: Room) -> Text {
   children = room.children.with_noun("child", "children")
   adults: Text = if room.adults.is_empty() {
     "no adult"
@@ -52,24 +51,45 @@ fn add_spell(edit out: List<Text>, spell: Spell, clock: WallClock) {
     room.adults.map(adult => adult.name).join(", ")
   }
 
-  out.push("    {clock.span(spell.start, spell.end)} {children} with {adults}; lacks {lack(room)}")
+  "{children} with {adults}; lacks {lack(room)}"
+}
 
-  help = spell.shortage.cover
-  out.push("      {suggestion(help)}")
-  if help.spare.any(helper => not help.suggested.has(helper)) {
-    out.push("      could spare any one of: {list_helpers(help.spare)}")
+// A suggestion has times of its own only if it doesn't hold for the whole part.
+fn add_suggestions(edit out: List<Text>, part: [Spell], clock: WallClock) {
+  for run in part.chunks_by(spell => suggestion(spell.shortage.cover)) {
+    times: Text = if run.size == part.size { "" } else { "{clock.span(span_of(run))} " }
+    out.push("      {times}{suggestion(run[0].shortage.cover)}")
   }
+}
+
+// Names each adult once, and says nothing if that would only repeat the suggestions.
+fn add_spare_adults(edit out: List<Text>, part: [Spell], clock: WallClock) {
+  var times = Map<Text, List<Span>>(), has_alternatives = false
+  for spell in part {
+    for helper in spell.shortage.cover.spare {
+      times.get_or_insert(introduce(helper), []).push(Span { start: spell.start, end: spell.end })
+      if not spell.shortage.cover.suggested.has(helper) { has_alternatives = true }
+    }
+  }
+
+  if not has_alternatives { return }
+  adults = times.map((adult, spans) => {
+    free = joined(spans)
+    if free == [span_of(part)] { return "{adult}" }
+    "{adult} ({free.map(span => clock.span(span)).join(" and ")})"
+  })
+
+  out.push("      could spare any one of: {adults.join(", ")}")
 }
 
 fn suggestion(help: Cover) -> Text {
   if help.spare.is_empty() { return "nobody could be spared" }
   if help.suggested.is_empty() { return "no cover left after the other short rooms" }
-  "{if help.is_complete { "cover" } else { "partial cover" }}: {list_helpers(help.suggested)}"
+  label = if help.is_complete { "cover" } else { "partial cover" }
+  "{label}: {help.suggested.map(introduce).join(", ")}"
 }
 
-fn list_helpers(adults: [Helper]) -> Text {
-  adults.map(helper => "{helper.adult.name} from {helper.from}").join(", ")
-}
+fn introduce(helper: Helper) -> Text { "{helper.adult.name} from {helper.from}" }
 
 fn lack(room: Room) -> Text {
   var missing = List<Text>()
@@ -101,6 +121,28 @@ fn explain(doubt: Doubt, clock: WallClock) -> Text {
 
 fn minutes(spells: [Spell]) -> Text { account.minutes_in(spells).with_noun("minute", "minutes") }
 
+type Span { start: Moment, end: Moment }
+
+fn span_of(spells: [Spell]) -> Span {
+  require not spells.is_empty()
+
+  Span { start: spells[0].start, end: spells[spells.size - 1].end }
+}
+
+// Joins each span to the one before it, if there's no gap between them.
+fn joined(spans: [Span]) -> List<Span> {
+  var runs = List<Span>()
+  for span in spans {
+    if edit runs.last() is some(last) and last.end == span.start {
+      last.end = span.end
+    } else {
+      runs.push(span)
+    }
+  }
+
+  runs
+}
+
 type WallClock { day: Day, local: Zone }
 
 fn WallClock.show(self, at: Moment) -> Text {
@@ -112,4 +154,4 @@ fn WallClock.show(self, at: Moment) -> Text {
   @local.format("%H:%M{seconds}{offset}", at)
 }
 
-fn WallClock.span(self, start: Moment, end: Moment) -> Text { "{@show(start)}-{@show(end)}" }
+fn WallClock.span(self, span: Span) -> Text { "{@show(span.start)}-{@show(span.end)}" }

@@ -76,3 +76,27 @@ test "there's no account of a day without ratios, or of one that hasn't begun" {
   expect send(edit state, "ACCOUNT {each("2026-12-31", "0000-01-01")}") fails :no_ratios
   expect send(edit state, "ACCOUNT {each("2027-12-02", "9999-12-31")}") fails :future
 }
+
+test "when only the cover changes, the room is described once and each adult is named once" {
+  events = """
+    ARRIVE @08:00 cy green
+    ARRIVE @08:00 dee green
+    ARRIVE @09:00 b1 blue
+    BREAK @09:10 dee
+    RETURN @09:20 dee green
+    LEAVE @09:30 dee
+    LEAVE @09:40 cy
+    LEAVE @10:00 b1
+    """
+  expect account_of(events) == """
+    Account of 2027-01-07
+    blue: short in 60 minutes
+      SHORT 09:00-10:00 (60 minutes)
+        09:00-10:00 1 child with no adult; lacks 1 adult
+          09:00-09:40 cover: cy from green
+          09:40-10:00 nobody could be spared
+          could spare any one of: cy from green (09:00-09:40), dee from green (09:00-09:10 and 09:20-09:30)
+    green: never short
+    red: never short
+    """
+}
