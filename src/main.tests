@@ -145,3 +145,25 @@ test "a day's events are listed in order of time, between the centre's own midni
       """
   })
 }
+
+test "a late event corrects an account, under rules that were entered before a restart" {
+  with_server(() => {
+    expect ask("RATIOS 2027-01-01 weighted 0:3\nADULT 2027-01-01 ann") == "OK\nOK"
+    expect send("front", "{arrival}\nLEAVE 2027-01-07T09:00:00Z kit") == "OK\nOK"
+    expect ask("ACCOUNT 2027-01-07").contains("SHORT 09:00-10:00 (60 minutes)")
+
+    power_loss()
+    start([])
+    expect send("back", "ARRIVE 2027-01-07T08:10:00Z ann red") == "OK"
+    expect ask("ACCOUNT 2027-01-07").contains("SHORT 09:00-09:10 (10 minutes)")
+  })
+}
+
+test "the server doesn't start if a tablet has the coordinator's token" {
+  with_server(() => {
+    send_sigterm()
+    since = checkpoint()
+    start(["TABLET_TOKENS=front:coordinator-token-1234"])
+    expect since.exit_codes() == [2]
+  })
+}
