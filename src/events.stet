@@ -21,6 +21,8 @@ pub fn Action.room(self) -> Name? {
 }
 
 pub fn Action.enters(self, room: Name) -> Bool {
+  claim result == (@room() is some(named) and named == room)
+
   self is :arrive(entered) | :move(entered) | :end_break(entered) and entered == room
 }
 

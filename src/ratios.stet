@@ -37,6 +37,17 @@ pub fn adults_needed(rule: MixedAges, children: [Ratio]) -> Size {
   // Whatever the rule, children are never left alone, and an empty room needs nobody.
   claim (result == 0) == children.is_empty()
 
+  // That many adults are enough, and one fewer wouldn't be.
+  claim if rule is :strictest and result > 0 {
+    children.all(ratio => result * ratio >= children.size)
+      and children.any(ratio => (result - 1) * ratio < children.size)
+  }
+
+  spec parts = children.sum(ratio => share_of_adult(ratio))
+  claim if rule is :weighted {
+    (result - 1) * parts_per_adult < parts <= result * parts_per_adult
+  }
+
   if children.is_empty() { return 0 }
   match rule {
     :strictest => by_strictest(children)
@@ -47,10 +58,6 @@ pub fn adults_needed(rule: MixedAges, children: [Ratio]) -> Size {
 
 fn by_strictest(children: [Ratio]) -> Size {
   require children.size > 0
-
-  // That's enough for every child's ratio, and one fewer wouldn't be.
-  claim every ratio in children { result * ratio >= children.size }
-  claim any ratio in children { (result - 1) * ratio < children.size }
 
   children.size.ceil_div(children.min() else panic("there is a child"))
 }
@@ -66,9 +73,6 @@ fn by_majority(children: [Ratio]) -> Size {
 }
 
 fn by_weight(children: [Ratio]) -> Size {
-  spec parts = children.sum(ratio => share_of_adult(ratio))
-  claim (result - 1) * parts_per_adult < parts <= result * parts_per_adult
-
   var total: i128 = 0
   for ratio in children { total += share_of_adult(ratio) }
   Int((total + parts_per_adult - 1) / parts_per_adult)
