@@ -5,6 +5,7 @@
 - **Does a child who was never signed out count on the next day too?** Here, yes, until someone sends the missing departure.
 - **What about an adult who was never signed out?** Here they count until midnight and no longer, so that a forgotten tap can't hide the next day's shortages. Night staff have to tap in again at midnight.
 - **Does every adult in a room need its qualifications?** Here, one holder of each is enough, and every adult counts toward the ratio.
+- **How long are the records kept?** Here, forever.
 
 ## Rules that must always hold
 1. An adult never counts in two rooms at once.
@@ -14,3 +15,19 @@
 5. Every minute in which a room was short is in the account, and no other.
 6. An event that a tablet was told is saved is never lost.
 7. Only the coordinator changes the rules or reads where the children were.
+
+## Other rules
+- A person's latest event decides where they are, so a `MOVE` also ends a break, and counts without an `ARRIVE`.
+- If a person's events at one instant disagree, a child counts in each room that's named, and an adult in none, until their next event.
+- A child's `BREAK` is ignored.
+- Someone who isn't entered for a day, or whose date of birth is after it, counts as a child at the strictest ratio. Entering them later corrects the account.
+- A room that isn't entered for a day needs no qualification, but the ratios apply to it.
+- A child's age is in whole months on the day of the account.
+- A room with no children is never short, and can lend all of its adults.
+- Cover never comes from a room that's short itself, or from an adult on a break, and is never a swap.
+- Stretches are exact, and are shown to the second. A minute on the clock counts as short if any part of it was.
+- A day runs between midnights in `--zone`. On a day when the clocks change, its times are shown with their offsets.
+- Today's account runs up to the present. An account is never final, since a late event changes it.
+- A dated entry applies until one with a later date does, and replaces one with the same date.
+- An event more than five minutes ahead of the server's clock is refused. None is too old.
+- Each token's owner may make 10,000 writes in a UTC day, not counting duplicate events.
