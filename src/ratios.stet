@@ -22,8 +22,21 @@ pub fn covers_every_age(bands: [Band]) -> Bool {
     and every i in 1..bands.size { bands[i - 1].from_months < bands[i].from_months }
 }
 
-// A child whose age isn't known gets the strictest ratio.
+// A child gets the oldest band that they have reached, or the strictest ratio if their age isn't
+// known.
 pub fn Ratios.at_age(self, months: Size?) -> Ratio {
+  claim if months is some(age) {
+    any band in @bands {
+      result == band.ratio and band.from_months <= age and every other in @bands {
+        other.from_months <= band.from_months or age < other.from_months
+      }
+    }
+  }
+
+  claim if months is none {
+    @bands.any(band => result == band.ratio) and @bands.all(band => result <= band.ratio)
+  }
+
   band = match months {
     some(age) => @bands.last_where(band => band.from_months <= age)
     none => @bands.min_by(band => band.ratio)
@@ -43,6 +56,20 @@ pub fn adults_needed(rule: MixedAges, children: [Ratio]) -> Size {
       and children.any(ratio => (result - 1) * ratio < children.size)
   }
 
+  // That many adults are just enough at the ratio that prevails.
+  claim if rule is :majority and result > 0 {
+    any ratio in children {
+      prevails(ratio, children) and (result - 1) * ratio < children.size <= result * ratio
+    }
+  }
+
+  // However ties fall, a ratio that more than half of the children have is never exceeded.
+  claim every ratio in children {
+    if rule is :majority and 2 * children.count_of(ratio) > children.size {
+      result * ratio >= children.size
+    }
+  }
+
   spec parts = children.sum(ratio => share_of_adult(ratio))
   claim if rule is :weighted {
     (result - 1) * parts_per_adult < parts <= result * parts_per_adult
@@ -53,6 +80,14 @@ pub fn adults_needed(rule: MixedAges, children: [Ratio]) -> Size {
     :strictest => by_strictest(children)
     :majority => by_majority(children)
     :weighted => by_weight(children)
+  }
+}
+
+// No other ratio has more of the children, and no stricter one has as many.
+spec fn prevails(ratio: Ratio, children: [Ratio]) -> Bool {
+  every other in children {
+    children.count_of(other) < children.count_of(ratio)
+      or (children.count_of(other) == children.count_of(ratio) and ratio <= other)
   }
 }
 
@@ -69,6 +104,13 @@ fn by_majority(children: [Ratio]) -> Size {
       .keys()
       .min_by(ratio => (-children.count(other => other == ratio), ratio))
     else panic("there is a child")
+  prove children.has(commonest)
+  prove every other in children { children.count(r => r == other) == children.count_of(other) }
+  prove prevails(commonest, children)
+  prove every other in children {
+    other == commonest or children.count_of(other) + children.count_of(commonest) <= children.size
+  }
+
   children.size.ceil_div(commonest)
 }
 
