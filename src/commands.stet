@@ -1,5 +1,7 @@
 // The requests that write. Each edits a draft of the State, which is discarded if it's rejected.
 import time
+import ./event_log { Standing }
+import ./events { Event }
 import ./protocol { Command }
 import ./rejection { Rejection }
 import ./state { State, Usage }
@@ -13,6 +15,13 @@ const max_daily_writes = 10_000
 
 // Returns the reply. `sender` is the name that goes with the caller's token.
 pub fn run(edit state: State, command: Command, sender: Str, now: Moment) -> Text {
+  // An event is added or voided when that's asked for, and nothing else in the log changes.
+  claim if succeeds {
+    every event: Event {
+      state.log.standing(event) == standing_after(command, event, (old state).log.standing(event))
+    }
+  }
+
   var reply = "OK\n"
   match command {
     :record(event) => {
@@ -29,6 +38,27 @@ pub fn run(edit state: State, command: Command, sender: Str, now: Moment) -> Tex
 
   count_write(edit state, sender, time.date(now))
   reply
+}
+
+spec fn standing_after(command: Command, event: Event, before: Standing) -> Standing {
+  match command {
+    :record(asked) if asked == event and before is :absent => :live
+    :void(asked) if asked == event => :void
+    else => before
+  }
+}
+
+// Requests about events give the same log in either order, and a repeat changes nothing.
+pub proof fn arrival_order_leaves_no_trace(
+  one: Command,
+  other: Command,
+  event: Event,
+  before: Standing,
+) {
+  claim standing_after(one, event, standing_after(other, event, before))
+    == standing_after(other, event, standing_after(one, event, before))
+  claim standing_after(one, event, standing_after(one, event, before))
+    == standing_after(one, event, before)
 }
 
 fn count_write(edit state: State, sender: Str, today: time.Date) {

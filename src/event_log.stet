@@ -39,8 +39,28 @@ fn key_of(event: Event) -> EventKey {
   (event.at, event.person, action)
 }
 
+proof fn each_event_has_its_own_key(one: Event, other: Event) {
+  claim (key_of(one) == key_of(other)) == (one == other)
+}
+
+pub type Standing = absent | live | void
+
+pub spec fn EventLog.standing(self, event: Event) -> Standing {
+  entry = @entries.row(key_of(event)) else return :absent
+  if entry.is_void { :void } else { :live }
+}
+
 // Returns false if the log already has the event.
 pub fn EventLog.add(edit self, event: Event) -> Bool {
+  claim result == ((old self).standing(event) is :absent)
+  claim every other: Event {
+    @standing(other) == if result and other == event { :live } else { (old self).standing(other) }
+  }
+
+  prove every other: Event { (key_of(other) == key_of(event)) == (other == event) } by {
+    each_event_has_its_own_key(other, event)
+  }
+
   key = key_of(event)
   if @entries.has(key) { return false }
   @entries.insert(key, Entry { action: event.action })
@@ -51,15 +71,42 @@ pub type VoidOutcome = voided | already_void | not_yet_seen
 
 // The event stays in the log, so a tablet that sends it later can't bring it back.
 pub fn EventLog.void(edit self, event: Event) -> VoidOutcome {
+  claim every other: Event {
+    @standing(other) == if other == event { :void } else { (old self).standing(other) }
+  }
+
+  prove every other: Event { (key_of(other) == key_of(event)) == (other == event) } by {
+    each_event_has_its_own_key(other, event)
+  }
+
   key = key_of(event)
   previous = @entries.get(key)
   if previous is some(entry) and entry.is_void { return :already_void }
-  @entries.put(key, Entry { action: event.action, is_void: true })
+  @entries.put(key, Entry { action: previous?.action else event.action, is_void: true })
   if previous is none { :not_yet_seen } else { :voided }
 }
 
+// Whether every event that was in the log is still there, and says the same.
 pub fn EventLog.keeps_all_of(self, before: EventLog) -> Bool {
-  @entries.all_changes(before.entries, (_, _, entry) => entry is not none)
+  @entries.all_changes(
+    before.entries,
+    (_, was, entry) => was is none or entry?.action == was?.action,
+  )
+}
+
+pub fn EventLog.keeps_voids_of(self, before: EventLog) -> Bool {
+  @entries.all_changes(
+    before.entries,
+    (_, was, entry) => was?.is_void != true or entry?.is_void == true,
+  )
+}
+
+// Whether each event that was written is under its own key, where a repeat or a void will look.
+pub fn EventLog.has_filed_properly(self, before: EventLog) -> Bool {
+  @entries.all_changes(before.entries, (key, was, entry) => {
+    written = entry else return true
+    was is not none or key == key_of(event_of(key, written))
+  })
 }
 
 pub data Logged { event: Event, is_void: Bool }

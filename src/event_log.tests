@@ -24,11 +24,51 @@ test "voiding an event that hasn't arrived says so, since it may have been misty
   expect send(edit state, "VOID LEAVE 2027-01-07T09:00:00Z b1") == "OK duplicate"
 }
 
-test "the store refuses a change that removes an event" {
+// The rule that refuses this change to the row of a departure, which was entered by these lines.
+fn rule_broken_by(lines: Str, change: fn(edit EventLog, EventKey)) -> Text? {
   var before = centre()
-  enter(edit before, "LEAVE @09:00 b1")
+  enter(edit before, lines)
   var after = copy before, tx = saved_state.fake_tx("", Moment.epoch())
-  for key in before.log.entries.all().keys() { after.log.entries.remove(key) }
+  for key in before.log.entries.all().keys() { change(edit after.log, key) }
   saved_state.run_rules(before, after, edit tx)
-  expect tx.broken_rule is not none
+  tx.broken_rule.map(failure => "{failure.text()}")
+}
+
+test "the store refuses a change that removes or alters an event" {
+  lines = each("LEAVE @09:00 b1", "VOID LEAVE @09:00 b1")
+  rule = "an event is never removed or altered"
+  expect rule_broken_by(lines, (edit log, key) => log.entries.remove(key)) == rule
+  expect rule_broken_by(lines, (edit log, key) => {
+    _ = log.entries.update(key, (edit entry) => entry.action = :start_break)
+  }) == rule
+}
+
+test "the store refuses a change that brings a void event back" {
+  expect rule_broken_by("VOID LEAVE @09:00 b1", (edit log, key) => {
+    log.entries.put(key, Entry { action: :leave })
+  }) == "a void event stays void"
+}
+
+test "the store refuses a copy of an event under another key" {
+  expect rule_broken_by("VOID LEAVE @09:00 b1", (edit log, key) => {
+    log.entries.put((key.0, key.1, "depart"), Entry { action: :leave })
+  }) == "an event is saved under its own key"
+}
+
+test "the store lets an event be added or voided" {
+  expect rule_broken_by("LEAVE @09:00 b1", (edit log, key) => {
+    expect log.void(Event { at: key.0, person: key.1, action: :leave }) is :voided
+    expect log.add(Event { at: key.0, person: key.1, action: :start_break })
+  }) is none
+}
+
+test "an event's key is spelled as it is in the logs that are already saved" {
+  (action, words) = each(
+    (Action.arrive("red"), "arrive red"),
+    (:move("red"), "move red"),
+    (:start_break, "break"),
+    (:end_break("red"), "return red"),
+    (:leave, "leave"),
+  )
+  expect key_of(Event { at: Moment.epoch(), person: "kit", action }).2 == words
 }

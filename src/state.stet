@@ -18,7 +18,16 @@ pub State is store.Tables
 
 pub State is saved_state.Stored {
   fn rules(before: State, after: State, edit tx: saved_state.Tx) {
-    tx.guard_rule("an event is never removed", after.log.keeps_all_of(before.log))
+    kept_events =
+      tx.keeps_rule("an event is never removed or altered", after.log.keeps_all_of(before.log))
+    proved require kept_events
+
+    kept_voids = tx.keeps_rule("a void event stays void", after.log.keeps_voids_of(before.log))
+    proved require kept_voids
+
+    kept_keys =
+      tx.keeps_rule("an event is saved under its own key", after.log.has_filed_properly(before.log))
+    proved require kept_keys
   }
 }
 
