@@ -2,7 +2,7 @@
 import time
 import ./event_log { Standing }
 import ./events { Event }
-import ./protocol { Command }
+import ./protocol { Command, Role }
 import ./rejection { Rejection }
 import ./state { State, Usage }
 
@@ -14,7 +14,7 @@ const max_clock_lead = 5m
 const max_daily_writes = 10_000
 
 // Returns the reply. `sender` is the name that goes with the caller's token.
-pub fn run(edit state: State, command: Command, sender: Str, now: Moment) -> Text {
+pub fn run(edit state: State, command: Command, role: Role, sender: Str, now: Moment) -> Text {
   // An event is added or voided when that's asked for, and nothing else in the log changes.
   claim if succeeds {
     every event: Event {
@@ -22,11 +22,36 @@ pub fn run(edit state: State, command: Command, sender: Str, now: Moment) -> Tex
     }
   }
 
+  // What a tablet is told, now or later, follows from the clock and from what that tablet has sent.
+  // So it shows nothing of the log or the register.
+  spec writes = writes_on(old state, time.date(now), sender)
+  claim if role is :tablet and command is :record(event) {
+    if event.at > now + 5m {
+      fails :future
+    } else if (old state).receipts.has(sender, event) {
+      succeeds and result == "OK duplicate\n" and writes_on(state, time.date(now), sender) == writes
+    } else if writes >= 10_000 {
+      fails :quota
+    } else {
+      succeeds and result == "OK\n" and writes_on(state, time.date(now), sender) == writes + 1
+    }
+  }
+
+  claim if role is :tablet and command is :record(event) and succeeds {
+    state.receipts.only_adds(old state.receipts, sender, event)
+      and state.usage.differs_only_at(old state.usage, sender)
+  }
+
+  // Only an entry changes the ratios, the rooms or the people.
+  claim command is :enter(_) or identical(state.register, (old state).register)
+
   var reply = "OK\n"
   match command {
     :record(event) => {
       if event.at > now + max_clock_lead { fail Rejection.future }
-      if not state.log.add(event) { return "OK duplicate\n" }
+      is_new_to_log = state.log.add(event)
+      is_new = if role is :tablet { state.receipts.add(sender, event) } else { is_new_to_log }
+      if not is_new { return "OK duplicate\n" }
     }
     :void(event) => match state.log.void(event) {
       :voided => {}
@@ -59,6 +84,10 @@ pub proof fn arrival_order_leaves_no_trace(
     == standing_after(other, event, standing_after(one, event, before))
   claim standing_after(one, event, standing_after(one, event, before))
     == standing_after(one, event, before)
+}
+
+spec fn writes_on(state: State, date: time.Date, sender: Str) -> Int {
+  if state.usage.row(sender) is some(usage) and usage.date == date { usage.writes } else { 0 }
 }
 
 fn count_write(edit state: State, sender: Str, today: time.Date) {

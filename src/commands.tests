@@ -8,9 +8,24 @@ test "a sender that has used up its quota waits for the next day, and the others
   now = Moment.epoch() + 12h
   var state = State {}
   state.usage.put("front", Usage { date: time.date(now), writes: 9_999 })
-  expect run(edit state, departure(1), "front", now) == "OK\n"
-  expect run(edit state, departure(1), "front", now) == "OK duplicate\n"
-  expect run(edit state, departure(2), "front", now) fails :quota
-  expect run(edit state, departure(3), "back", now) == "OK\n"
-  expect run(edit state, departure(4), "front", now + 12h) == "OK\n"
+  expect run(edit state, departure(1), :tablet, "front", now) == "OK\n"
+  expect run(edit state, departure(1), :tablet, "front", now) == "OK duplicate\n"
+  expect run(edit state, departure(2), :tablet, "front", now) fails :quota
+  expect run(edit state, departure(3), :tablet, "back", now) == "OK\n"
+  expect run(edit state, departure(4), :tablet, "front", now + 12h) == "OK\n"
+}
+
+test "a tablet that has used up its quota can't test guesses for free" {
+  now = Moment.epoch() + 12h
+  var state = State {}
+  expect run(edit state, departure(1), :tablet, "front", now) == "OK\n"
+  state.usage.put("back", Usage { date: time.date(now), writes: 10_000 })
+  expect run(edit state, departure(each(1, 2)), :tablet, "back", now) fails :quota
+}
+
+test "the coordinator is told of a duplicate, whoever sent it first" {
+  now = Moment.epoch() + 12h
+  var state = State {}
+  expect run(edit state, departure(1), :tablet, "front", now) == "OK\n"
+  expect run(edit state, departure(1), :coordinator, "maria", now) == "OK duplicate\n"
 }

@@ -14,7 +14,7 @@ fn now() -> Moment {
 pub fn send(edit state: State, line: Str) -> Text {
   local = tzdata.load("Europe/London") else panic("that is a zone")
   reply = match protocol.parse(line) {
-    :command(command) => commands.run(edit state, command, "maria", now())
+    :command(command) => commands.run(edit state, command, :coordinator, "maria", now())
     :query(query) => queries.run(state, query, local, now())
   }
 

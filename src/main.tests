@@ -10,6 +10,7 @@ with scenarios
 const arrival = "ARRIVE 2027-01-07T08:00:00Z kit red"
 
 const tablet = "AUTH tablet front-door-token-1234"
+const other_tablet = "AUTH tablet back-door-token-12345"
 const coordinator = "AUTH coordinator coordinator-token-1234"
 
 fn with_server(scenario: fn()) {
@@ -19,7 +20,7 @@ fn with_server(scenario: fn()) {
       "--listen=127.0.0.1:8090",
       "--zone=Europe/Paris",
       "COORDINATOR_TOKENS=maria:coordinator-token-1234",
-      "TABLET_TOKENS=front:front-door-token-1234",
+      "TABLET_TOKENS=front:front-door-token-1234,back:back-door-token-12345",
     ],
     scenario,
   )
@@ -50,6 +51,16 @@ test "an event that several tablets send at once is saved once" {
   with_server(() => {
     replies = simulate(only: [], () => tasks.map_index(3, i => send("door-{i}", arrival)))
     expect replies.sorted() == ["OK", "OK duplicate", "OK duplicate"]
+  })
+}
+
+test "an event that the coordinator voids while two tablets send it ends up void" {
+  with_server(() => {
+    requests = [(tablet, arrival), (other_tablet, arrival), (coordinator, "VOID {arrival}")]
+    replies =
+      simulate(only: [], () => tasks.map(requests, ((who, line)) => send_as(who, who, line)))
+    expect replies == ["OK", "OK", "OK"] or replies == ["OK", "OK", "OK unseen"]
+    expect ask("EVENTS 2027-01-07") == "OK 1\nVOID {arrival}"
   })
 }
 
@@ -126,6 +137,16 @@ test "a tablet can only send events" {
     ] {
       expect send("door", line).starts_with("ERR forbidden ")
     }
+  })
+}
+
+test "a tablet can't find out where a child was by guessing another door's event" {
+  with_server(() => {
+    expect send("front", arrival) == "OK"
+    guesses = "ARRIVE 2027-01-07T08:00:00Z kit blue\n{arrival}"
+    expect send_as(other_tablet, "back", guesses) == "OK\nOK"
+    expect send_as(other_tablet, "again", guesses) == "OK duplicate\nOK duplicate"
+    expect ask("EVENTS 2027-01-07") == "OK 2\n{guesses}"
   })
 }
 

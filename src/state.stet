@@ -3,6 +3,7 @@ import time
 import server/saved_state
 import server/store
 import ./event_log { EventLog }
+import ./receipts { Receipts }
 import ./register { Register }
 
 // How much a sender wrote on the last day (in UTC) that it wrote anything.
@@ -11,6 +12,7 @@ pub data Usage { date: time.Date, writes: Int }
 pub type State {
   pub log: EventLog = EventLog(),
   pub register: Register = Register(),
+  pub receipts: Receipts = Receipts(),
   pub usage: store.Table<Text, Usage> = store.Table(),
 }
 

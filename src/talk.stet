@@ -57,7 +57,7 @@ fn carry_out(caller: Caller, request: protocol.Request, local: Zone) -> Text {
 
   match request {
     :command(command) => database.change(rules.no_caller(), (state, tx) => {
-      commands.run(edit state, command, caller.name, tx.now)
+      commands.run(edit state, command, caller.role, caller.name, tx.now)
     })
     :query(query) => {
       now = Clock.now()
