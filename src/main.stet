@@ -14,6 +14,10 @@ import ./access { Tokens }
 import ./state { database }
 import ./talk
 
+// Apart from the store's own upkeep, only `respond` reaches what is saved, so its claims cover it
+// all.
+claim never uses saved_state.Store except [talk.respond, saved_state.Database.attend]
+
 data Options is cli.Cli {
   listen: net.Address,  // where the tablets and the coordinator connect
   zone: Text,           // the centre's time zone, such as Europe/London

@@ -4,13 +4,16 @@ import net
 import zone { Zone }
 import server/listener
 import server/rules
+import server/saved_state
 import server/store
 import ./access { Caller, Tokens }
 import ./commands
+import ./event_log { EventLog }
 import ./protocol
 import ./queries
+import ./register { Register }
 import ./rejection { Rejection }
-import ./state { database }
+import ./state { State, database }
 
 const max_line_size = 1_024
 
@@ -21,6 +24,11 @@ pub const options: listener.Options = listener.Options {
 }
 
 pub fn handle_connection(edit connection: listener.Connection, tokens: Tokens, local: Zone) {
+  // A request is run as whoever signed in on this connection.
+  claim before respond(caller, _, _) {
+    last Tokens.sign_in(_, _, _) returned signed_in and signed_in == caller
+  }
+
   connection.mark_idle()
   credentials = protocol.parse_credentials(connection.read_line(max_line_size))
     else return connection.send(Rejection.unauthorized.reply())
@@ -43,6 +51,22 @@ pub fn handle_connection(edit connection: listener.Connection, tokens: Tokens, l
 }
 
 fn respond(caller: Caller, line: [u8], local: Zone) -> Text fails Rejection {
+  // An event is only voided, or an entry made, if the coordinator's line asked for just that.
+  claim before EventLog.void(_, event) {
+    caller.role is :coordinator and any protocol.parse(parsed) returned request {
+      parsed == line and request == :command(:void(event))
+    }
+  }
+
+  claim before Register.enter(_, entry) {
+    caller.role is :coordinator and any protocol.parse(parsed) returned request {
+      parsed == line and request == :command(:enter(entry))
+    }
+  }
+
+  // Only the coordinator's requests read the saved state, apart from within a write.
+  claim before saved_state.Database.state(_) { caller.role is :coordinator }
+
   request = protocol.parse(line)
   if not caller.may(request) { fail Rejection.forbidden }
   carry_out(caller, request, local) catch error.Error(failure) {
@@ -54,6 +78,16 @@ fn respond(caller: Caller, line: [u8], local: Zone) -> Text fails Rejection {
 fn carry_out(caller: Caller, request: protocol.Request, local: Zone) -> Text {
   // A tablet can only ever report an event.
   proved require caller.role is :coordinator or request is :command(:record(_))
+
+  // The command that's run is the one that was asked for, in the caller's own role and name.
+  claim before commands.run(_, command, role, sender, _) {
+    request == :command(command) and role == caller.role and sender == caller.name
+  }
+
+  // A write's reply is only returned once the store has saved it.
+  claim if succeeds and request is :command(_) {
+    any saved_state.Database<State>.change<Text>(_, _, _) returned reply { reply == result }
+  }
 
   match request {
     :command(command) => database.change(rules.no_caller(), (state, tx) => {
