@@ -1,4 +1,6 @@
 // Who could have been spared, at one moment, for the rooms that were short.
+part cover_rules, proofs/cover
+
 import ./names { Name }
 import ./rooms { Adult, Room }
 
@@ -16,28 +18,73 @@ pub data Cover {
 pub data Shortage { room: Room, cover: Cover }
 
 pub fn shortages(all_rooms: [Room]) -> List<Shortage> {
+  proved require rooms.are_separate(all_rooms)
+  claim lists_the_short_rooms(result, all_rooms)
+  claim names_the_spare_adults(result, all_rooms)
+  claim sends_spare_adults_once(result)
+  claim leaves_no_lender_short(result, all_rooms)
+  claim says_which_covers_are_enough(result)
+  claim leaves_no_help_unused(result, all_rooms)
+
   short = all_rooms.filter(room => room.is_short())
   if short.is_empty() { return [] }
 
   spare = spare_adults(all_rooms)
   loans = suggest(all_rooms, spare)
-  short.map(room => {
-    suggested = loans.filter(loan => loan.to == room.name).map(loan => loan.helper)
-    helped = Room { ..room, adults: room.adults + suggested.map(helper => helper.adult) }
-    cover = Cover {
-      suggested,
-      is_complete: not helped.is_short(),
-      spare: spare.filter(helper => room.is_helped_by(helper.adult)),
-    }
+  var found = List<Shortage>()
+  for at, room in short {
+    invariant found.map(shortage => shortage.room) == short[..at]
+    invariant every shortage in found { shows_its_loans(shortage, loans) }
+    invariant names_the_spare_adults(found, all_rooms)
 
-    Shortage { room, cover }
-  })
+    found.push(Shortage { room, cover: cover_for(room, spare, loans) })
+  }
+
+  prove lists_the_short_rooms(found, all_rooms)
+  proof nobody_is_sent_twice(found, all_rooms, loans)
+  proof lenders_keep_enough(found, all_rooms, loans)
+  proof short_rooms_lend_nobody(found, all_rooms, loans)
+  proof no_help_is_left(found, all_rooms, loans)
+  found
+}
+
+fn cover_for(room: Room, spare: [Helper], loans: [Loan]) -> Cover {
+  claim result.suggested == sent_to(room.name, loans)
+  claim result.is_complete == room.is_staffed_by(staff_after(room, loans))
+  claim every helper: Helper {
+    result.spare.has(helper)
+      == (spare.has(helper) and room.would_gain_from(helper.adult, room.adults))
+  }
+
+  suggested = loans.filter(loan => loan.to == room.name).map(loan => loan.helper)
+  helped = Room { ..room, adults: room.adults + suggested.map(helper => helper.adult) }
+  Cover {
+    suggested,
+    is_complete: not helped.is_short(),
+    spare: spare.filter(helper => room.is_helped_by(helper.adult)),
+  }
 }
 
 fn spare_adults(all_rooms: [Room]) -> List<Helper> {
+  claim every helper: Helper { result.has(helper) == is_spare(helper, all_rooms) }
+
   var spare = List<Helper>()
-  for room in all_rooms {
-    for adult in room.adults {
+  for at, room in all_rooms {
+    invariant every helper: Helper { spare.has(helper) == is_spare(helper, all_rooms[..at]) }
+
+    spec before = spare
+    for seen, adult in room.adults {
+      invariant every helper: Helper {
+        spare.has(helper)
+          == (before.has(helper)
+            or (room.adults[..seen].has(helper.adult) and can_spare(room, helper)))
+      }
+
+      proof filter_same(
+        room.adults,
+        other => not [adult.name].has(other.name),
+        other => other.name != adult.name,
+      )
       if room.copes_without([adult.name]) { spare.push(Helper { adult, from: room.name }) }
     }
   }
@@ -48,6 +95,9 @@ fn spare_adults(all_rooms: [Room]) -> List<Helper> {
 // Shares the spare adults among all the short rooms, the most useful loan first. It never takes a
 // loan back, so it may miss a cover that needs one exact combination of qualifications.
 fn suggest(all_rooms: [Room], spare: [Helper]) -> List<Loan> {
+  proved require rooms.are_separate(all_rooms)
+  proved require every helper: Helper { spare.has(helper) == is_spare(helper, all_rooms) }
+
   // With every loan made at once, no room that lent anyone is short.
   claim every room in all_rooms { can_afford(room, result) }
 
@@ -56,18 +106,46 @@ fn suggest(all_rooms: [Room], spare: [Helper]) -> List<Loan> {
     every j in 0..i { result[i].helper.adult.name != result[j].helper.adult.name }
   }
 
+  claim every loan in result { is_useful(loan, all_rooms) }
+  claim is_exhaustive(result, all_rooms)
+
   var loans = List<Loan>(), untried = copy spare
   var short = all_rooms.filter(room => room.is_short())
+  spec at_first = short
 
   // Those whose qualifications are in demand are kept for last.
   untried.sort_by_int(helper => demand_for(helper, all_rooms))
   while best_match(untried, short) is some((who, where_to)) {
     invariant every room in all_rooms { can_afford(room, loans) }
+    invariant loans.all_distinct(loan => loan.helper.adult.name)
+    invariant every loan in loans { is_useful(loan, all_rooms) }
+    invariant every helper in untried { spare.has(helper) }
+    invariant every helper in spare { untried.has(helper) or is_tied_up(helper, all_rooms, loans) }
+    invariant short.size == at_first.size
+      and every i in 0..short.size { has_received(short[i], at_first[i], loans) }
 
     loan = Loan { helper: untried.remove(who), to: short[where_to].name }
     if can_add(all_rooms, loans, loan) {
       prove every room in all_rooms { can_afford(room, loans + [loan]) } by {
         other_rooms_lose_nobody(room.name, loans, loan)
+      }
+
+      prove every helper in spare {
+        if is_tied_up(helper, all_rooms, loans) { is_tied_up(helper, all_rooms, loans + [loan]) }
+      } by {
+        another_loan_frees_nobody(helper, all_rooms, loans, loan)
+      }
+
+      prove is_tied_up(loan.helper, all_rooms, loans + [loan])
+      prove all_rooms.has(at_first[where_to])
+      prove at_first[where_to].would_gain_from(loan.helper.adult, at_first[where_to].adults)
+      prove is_useful(loan, all_rooms)
+      prove at_first.all_distinct(room => room.name)
+      prove every room in at_first {
+        staff_after(room, loans + [loan])
+          == staff_after(room, loans) + if room.name == loan.to { [loan.helper.adult] } else { [] }
+      } by {
+        only_its_room_gains(room, loans, loan)
       }
 
       short[where_to].adults.push(loan.helper.adult)
@@ -79,9 +157,12 @@ fn suggest(all_rooms: [Room], spare: [Helper]) -> List<Loan> {
 }
 
 fn can_add(all_rooms: [Room], loans: [Loan], loan: Loan) -> Bool {
+  claim result == not is_tied_up(loan.helper, all_rooms, loans)
+
   name = loan.helper.adult.name
   if loans.any(other => other.helper.adult.name == name) { return false }
   gone = lent_by(loan.helper.from, loans + [loan])
+  prove gone == gone_from(loan.helper.from, loans) + [name]
   all_rooms.all(room => room.name != loan.helper.from or room.copes_without(gone))
 }
 
@@ -89,19 +170,6 @@ fn lent_by(room: Name, loans: [Loan]) -> List<Name> {
   claim result == gone_from(room, loans)
 
   loans.filter(loan => loan.helper.from == room).map(loan => loan.helper.adult.name)
-}
-
-spec fn gone_from(room: Name, loans: [Loan]) -> [Name] {
-  loans.filter(loan => loan.helper.from == room).map(loan => loan.helper.adult.name)
-}
-
-spec fn can_afford(room: Room, loans: [Loan]) -> Bool {
-  gone = gone_from(room.name, loans)
-  gone.is_empty() or room.is_staffed_by(room.adults.filter(adult => not gone.has(adult.name)))
-}
-
-proof fn other_rooms_lose_nobody(room: Name, loans: [Loan], loan: Loan) {
-  claim if room != loan.helper.from { gone_from(room, loans + [loan]) == gone_from(room, loans) }
 }
 
 // How many needs a helper's qualifications meet, in their own room and in those that lack them.
@@ -115,8 +183,32 @@ fn demand_for(helper: Helper, all_rooms: [Room]) -> Int {
 // Returns the positions of a helper and a room. It prefers to supply the most qualifications, and
 // then to help the room that's nearest to having enough adults.
 fn best_match(helpers: [Helper], short: [Room]) -> (Size, Size)? {
+  claim if result is some((who, where_to)) {
+    who < helpers.size
+      and where_to < short.size
+      and short[where_to].would_gain_from(helpers[who].adult, short[where_to].adults)
+  }
+
+  claim if result is none {
+    every room in short {
+      every helper in helpers { not room.would_gain_from(helper.adult, room.adults) }
+    }
+  }
+
   var matches = List<(Size, Size)>()
   for where_to, room in short {
+    invariant every pair in matches {
+      pair.0 < helpers.size
+        and pair.1 < short.size
+        and short[pair.1].would_gain_from(helpers[pair.0].adult, short[pair.1].adults)
+    }
+
+    invariant if matches.is_empty() {
+      every i in 0..where_to {
+        every helper in helpers { not short[i].would_gain_from(helper.adult, short[i].adults) }
+      }
+    }
+
     if not room.is_short() { continue }
     who = try helpers.find_min_by(helper => -room.gaps_filled_by(helper.adult))
     if room.is_helped_by(helpers[who].adult) { matches.push((who, where_to)) }

@@ -19,6 +19,27 @@ pub spec fn Room.is_staffed_by(self, staff: [Adult]) -> Bool {
     })
 }
 
+// Whether an adult would make up at least part of what the room lacks, if these are its adults.
+pub spec fn Room.would_gain_from(self, adult: Adult, staff: [Adult]) -> Bool {
+  staff.size < @adults_needed
+    or (@children > 0 and any needed in @qualifications_needed {
+      adult.holds.has(needed) and every other in staff { not other.holds.has(needed) }
+    })
+}
+
+// No two of these rooms have the same name, and no adult is in two of them or in one twice.
+pub spec fn are_separate(all_rooms: [Room]) -> Bool {
+  (every room in all_rooms { room.adults.all_distinct(adult => adult.name) })
+    and all_rooms.all_distinct(room => room.name)
+    and every one in all_rooms {
+      every other in all_rooms {
+        every adult in one.adults {
+          if other.adults.any(it => it.name == adult.name) { one.name == other.name }
+        }
+      }
+    }
+}
+
 pub fn Room.is_short(self) -> Bool {
   claim result == not @is_staffed_by(@adults)
 
@@ -32,6 +53,8 @@ pub fn Room.copes_without(self, gone: [Name]) -> Bool {
 }
 
 pub fn Room.is_helped_by(self, adult: Adult) -> Bool {
+  claim result == @would_gain_from(adult, @adults)
+
   @missing_adults() > 0 or @gaps_filled_by(adult) > 0
 }
 
