@@ -1,4 +1,6 @@
 // Replays a day, and finds when each room was short.
+part account_rules, proofs/account
+
 import ./attendance { Attendance }
 import ./cover { Shortage }
 import ./days { Day }
@@ -16,55 +18,135 @@ pub data Records {
   ratios: Ratios,
   earlier: List<Event>,  // each person's last events before the day
   events: List<Event>,   // from the day's start to just before `until`, in order of time
+} where earlier.all(event => event.at < day.start) and are_in_order(events, day.start, until)
+
+fn are_in_order(events: [Event], start: Moment, until: Moment) -> Bool {
+  events.all(event => start <= event.at < until)
+    and every i in 1..events.size { events[i - 1].at <= events[i].at }
 }
 
 // A time in which a room was short in one unchanging way. `end` isn't part of it.
-pub data Spell { start: Moment, end: Moment, shortage: Shortage }
+pub data Spell { start: Moment, end: Moment, shortage: Shortage } where start < end
 
 // Each room's spells, in order of time. It has every room that was entered or used.
 pub data Account { spells: Map<Name, List<Spell>> = Map() }
 
 pub fn Account.of(records: Records) -> Account {
+  claim result.is_right_until(records.until, records)
+  claim result.is_in_order_until(records.until)
+
   var present = Attendance.at_midnight(records.setup, records.earlier)
   var rooms_now = Map<Name, Room>()
-  for name in records.setup.rooms.keys() + present.rooms() {
-    rooms_now[name] = records.room(name, present)
-  }
+  records.refresh(edit rooms_now, records.setup.rooms.keys() + present.rooms(), present)
+  proof counts_are_places(records, present)
 
   var account = Account {}, since = records.day.start
-  for simultaneous in records.events.chunks_by(event => event.at) {
-    at = simultaneous[0].at
-    if since < at { account.add_period(since, at, rooms_now.values()) }
-    since = at
+  instants = records.events.chunks_by(event => event.at)
+  proof instants_are_in_order(records.events)
+  for done, simultaneous in instants {
+    invariant present.agrees_with(records.setup)
+    invariant records.has_current(rooms_now, present.seen)
+    invariant records.has_replayed(present.seen, instants[..done])
+    invariant account.is_right_until(since, records) and account.is_in_order_until(since)
+    invariant since == if done == 0 { records.day.start } else { instants[done - 1][0].at }
 
-    var changed = Set<Name>()
-    for event in simultaneous {
-      if present.people.get(event.person) is some(person) { changed.extend(person.rooms_named()) }
-      if event.action.room() is some(room) { changed.add(room) }
-      present.observe(records.setup, event)
+    at = simultaneous[0].at
+    prove records.events.has(simultaneous[0])
+    prove since <= at
+    if since < at {
+      proof rooms_stay_as_they_are(records, rooms_now, present.seen, instants, done, since, at)
+      account.add_period(since, at, rooms_now.values(), proof_only(records))
     }
 
-    for name in changed { rooms_now[name] = records.room(name, present) }
+    since = at
+    spec before = present.seen
+    records.replay(simultaneous, edit present, edit rooms_now)
+    proof one_more_instant(records, before, instants, done)
   }
 
-  if since < records.until { account.add_period(since, records.until, rooms_now.values()) }
+  if since < records.until {
+    proof rooms_stay_as_they_are(
+      records, rooms_now, present.seen, instants, instants.size, since, records.until,
+    )
+    account.add_period(since, records.until, rooms_now.values(), proof_only(records))
+  }
+
   account
 }
 
+// Takes in some events, and works out again only the rooms that their people left or entered.
+fn Records.replay(
+  self,
+  simultaneous: [Event],
+  edit present: Attendance,
+  edit rooms_now: Map<Name, Room>,
+) {
+  proved require present.agrees_with(@setup) and @has_current(rooms_now, present.seen)
+  claim present.agrees_with(@setup) and @has_current(rooms_now, present.seen)
+  claim present.seen == old present.seen + simultaneous
+
+  spec before = present
+  var changed = Set<Name>()
+  for done, event in simultaneous {
+    invariant present.agrees_with(@setup) and present.seen == before.seen + simultaneous[..done]
+    invariant every room: Name {
+      every person: Name {
+        changed.has(room) or present.counts(person, room) == before.counts(person, room)
+      }
+    }
+
+    if present.people.get(event.person) is some(person) { changed.extend(person.rooms_named()) }
+    if event.action.room() is some(room) { changed.add(room) }
+    present.observe(@setup, event)
+  }
+
+  names = changed.keys()
+  prove every name in changed { names.has(name) }
+  @refresh(edit rooms_now, names, present)
+  proof refreshed_rooms_are_current(self, old rooms_now, before, rooms_now, present, names)
+}
+
+fn Records.refresh(self, edit rooms_now: Map<Name, Room>, names: [Name], present: Attendance) {
+  proved require present.agrees_with(@setup)
+  claim @has_refreshed(rooms_now, old rooms_now, names, present.seen)
+
+  for done, name in names {
+    invariant @has_refreshed(rooms_now, old rooms_now, names[..done], present.seen)
+
+    rooms_now[name] = @room(name, present)
+  }
+}
+
 fn Records.room(self, name: Name, present: Attendance) -> Room {
-  children = present.in_room(name, :child).map(child => @ratio_of(child))
-  adults = present.in_room(name, :adult).map(adult => Adult {
+  proved require present.agrees_with(@setup)
+  claim result.name == name and @describes(result, present.seen)
+
+  children = present.in_room(name, :child)
+  child_ratios = children.map(child => @ratio_of(child))
+  adult_names = present.in_room(name, :adult)
+  adults = adult_names.map(adult => Adult {
     name: adult,
     holds: @setup.adults.get(adult) else panic("only someone who was entered is an adult"),
   })
 
-  Room {
+  room = Room {
     name,
     children: children.size,
     adults,
-    adults_needed: ratios.adults_needed(@ratios.mixed_ages, children),
+    adults_needed: ratios.adults_needed(@ratios.mixed_ages, child_ratios),
     qualifications_needed: @setup.rooms.get(name) else [],
   }
+
+  prove every person: Name {
+    present.counts(person, name) == @places(person, name, present.seen)
+  } by {
+    attendance.attendance_follows_the_rule(present, @setup, person, name)
+  }
+
+  prove @has_its_adults(room, present.seen)
+  prove @has_its_children(room, children, present.seen)
+  prove @needs_adults_for(room, children, child_ratios)
+  room
 }
 
 fn Records.ratio_of(self, child: Name) -> Ratio { @ratios.at_age(@age_in_months(child)) }
@@ -76,18 +158,55 @@ pub fn Records.age_in_months(self, child: Name) -> Size? {
 }
 
 // Adds a time in which nobody moved.
-fn Account.add_period(edit self, start: Moment, end: Moment, all_rooms: [Room]) {
+fn Account.add_period(
+  edit self,
+  start: Moment,
+  end: Moment,
+  all_rooms: [Room],
+  records: ProofOnly<Records>,
+) {
+  proved require records.day.start <= start < end and @is_right_until(start, records)
+  proved require records.has_these_rooms(all_rooms, start, end) and @is_in_order_until(start)
+  claim @is_right_until(end, records) and @is_in_order_until(end)
+
+  spec before = self
   for room in all_rooms {
+    invariant @adds_to(before, [], start, end) and @is_in_order_until(start)
+
     if not @spells.has(room.name) { @spells[room.name] = [] }
   }
 
-  for shortage in cover.shortages(all_rooms) {
-    edit spells = @spells[shortage.room.name]
-    if edit spells.last() is some(last) and last.end == start and last.shortage == shortage {
-      last.end = end
-    } else {
-      spells.push(Spell { start, end, shortage })
-    }
+  proof no_adult_is_in_two_rooms(records, all_rooms, records.history_at(start))
+  found = cover.shortages(all_rooms)
+  prove cover.are_right(found, all_rooms)
+  proof each_room_is_short_once(found, all_rooms)
+  for done, shortage in found {
+    invariant @adds_to(before, found[..done], start, end) and @is_in_order_until(end)
+    invariant every i in done..found.size { @is_free_from(found[i].room.name, start) }
+
+    @add_spell(Spell { start, end, shortage })
+  }
+
+  proof one_more_period(before, self, records, all_rooms, found, start, end)
+}
+
+// Joins the spell to the one before it, if nothing has changed.
+fn Account.add_spell(edit self, spell: Spell) {
+  proved require @is_in_order_until(spell.end)
+    and @is_free_from(spell.shortage.room.name, spell.start)
+  claim @adds_to(old self, [spell.shortage], spell.start, spell.end)
+  claim @is_in_order_until(spell.end)
+  claim every other: Name {
+    other == spell.shortage.room.name or @spells.get(other) == (old @spells).get(other)
+  }
+
+  edit spells = @spells[spell.shortage.room.name]
+  if edit spells.last() is some(last)
+      and last.end == spell.start
+      and last.shortage == spell.shortage {
+    last.end = spell.end
+  } else {
+    spells.push(spell)
   }
 }
 

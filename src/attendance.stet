@@ -4,26 +4,139 @@ import ./names { Name }
 import ./register { Setup }
 import ./whereabouts { Kind, Whereabouts }
 
-pub type Attendance { pub readonly people: Map<Name, Whereabouts> = Map() }
+pub type Attendance {
+  pub readonly people: Map<Name, Whereabouts> = Map(),
+  pub readonly seen: ProofOnly<List<Event>> = proof_only([]),
+}
+  // Each event has gone to its own person, and to nobody else.
+  claim every event in @seen { @people.has(event.person) }
+  claim every name, person in @people { person.has_followed(name, @seen) }
+
+pub spec fn Attendance.agrees_with(self, setup: Setup) -> Bool {
+  every name, person in @people { person.kind == setup.kind_of(name) }
+}
+
+// Whether a child's last events before the day leave them in a room.
+pub spec fn is_carried_over(person: Name, setup: Setup, earlier: [Event]) -> Bool {
+  setup.kind_of(person) is :child
+    and any room: Name { whereabouts.is_in(room, person, :child, earlier) }
+}
 
 // The attendance at the start of a day, given the last events from before it. A child who wasn't
 // signed out is still there, but an adult counts only on the day that they tapped in.
 pub fn Attendance.at_midnight(setup: Setup, earlier: [Event]) -> Attendance {
-  var attendance = Attendance {}
-  for event in earlier { attendance.observe(setup, event) }
+  claim result.agrees_with(setup)
+  claim every event: Event {
+    result.seen.has(event) == (earlier.has(event) and is_carried_over(event.person, setup, earlier))
+  }
 
-  attendance.people.retain(
-    (_, person) => person.kind is :child and not person.rooms_named().is_empty()
-  )
-  attendance
+  var attendance = Attendance {}
+  for at, event in earlier {
+    invariant attendance.agrees_with(setup) and attendance.seen == earlier[..at]
+
+    attendance.observe(setup, event)
+  }
+
+  prove every name, person in attendance.people {
+    is_carried_over(name, setup, earlier)
+      == (person.kind is :child and any event in person.latest { event.action.room() is not none })
+  } by {
+    stays_overnight(person, name, earlier)
+  }
+
+  spec everyone = attendance.people
+  var people = take attendance.people
+  people.retain((_, person) => person.kind is :child and not person.rooms_named().is_empty())
+  prove every name, _ in people { is_carried_over(name, setup, earlier) }
+  prove every name, _ in everyone {
+    if is_carried_over(name, setup, earlier) { people.has(name) }
+  }
+
+  prove every name: Name {
+    if is_carried_over(name, setup, earlier) { everyone.has(name) }
+  }
+
+  prove every name: Name { people.has(name) == is_carried_over(name, setup, earlier) }
+  spec carried = earlier.filter(event => people.has(event.person))
+  prove every event: Event {
+    carried.has(event) == (earlier.has(event) and people.has(event.person))
+  }
+
+  prove every name, person in people { person.has_followed(name, earlier) }
+  prove every name, person in people { person.has_followed(name, carried) }
+  Attendance { people, seen: proof_only(carried) }
 }
 
 pub fn Attendance.observe(edit self, setup: Setup, event: Event) {
+  claim @seen == old @seen + [event]
+  claim if (old self).agrees_with(setup) { @agrees_with(setup) }
+
+  // Only the event's own person moves, and only out of the rooms that they were in, or into its
+  // own.
+  claim every person: Name {
+    every room: Name {
+      if @counts(person, room) != (old self).counts(person, room) {
+        person == event.person and (event.action.enters(room) or (old self).may_count(person, room))
+      }
+    }
+  }
+
   @people.get_or_insert(event.person, Whereabouts(setup.kind_of(event.person))).observe(event)
+  @seen = proof_only(@seen + [event])
+}
+
+pub spec fn Attendance.counts(self, person: Name, room: Name) -> Bool {
+  @people.get(person) is some(found) and found.counts_in(room)
+}
+
+pub spec fn Attendance.may_count(self, person: Name, room: Name) -> Bool {
+  @people.get(person) is some(found) and any event in found.latest { event.action.enters(room) }
+}
+
+pub proof fn attendance_follows_the_rule(
+  present: Attendance,
+  setup: Setup,
+  person: Name,
+  room: Name,
+) {
+  require present.agrees_with(setup)
+
+  claim present.counts(person, room)
+    == whereabouts.is_in(room, person, setup.kind_of(person), present.seen)
+
+  if present.people.get(person) is some(found) {
+    whereabouts.whereabouts_follow_the_rule(found, person, present.seen, room)
+  }
+}
+
+proof fn stays_overnight(found: Whereabouts, person: Name, earlier: [Event]) {
+  require found.has_followed(person, earlier)
+
+  claim if found.kind is :child {
+    (any room: Name { whereabouts.is_in(room, person, :child, earlier) })
+      == any event in found.latest { event.action.room() is not none }
+  }
+
+  prove every room: Name {
+    found.counts_in(room) == whereabouts.is_in(room, person, found.kind, earlier)
+  } by {
+    whereabouts.whereabouts_follow_the_rule(found, person, earlier, room)
+  }
+
+  prove every event in found.latest {
+    if found.kind is :child and event.action.room() is some(room) {
+      whereabouts.is_in(room, person, :child, earlier)
+    }
+  }
 }
 
 // The children or the adults who count in a room, in order of name.
 pub fn Attendance.in_room(self, room: Name, kind: Kind) -> List<Name> {
+  claim result.all_distinct(name => name)
+  claim every name: Name {
+    result.has(name) == (@counts(name, room) and @people.get(name)?.kind == kind)
+  }
+
   var found = List<Name>()
   for name, person in @people {
     if person.kind == kind and person.counts_in(room) { found.push(name) }
@@ -35,7 +148,23 @@ pub fn Attendance.in_room(self, room: Name, kind: Kind) -> List<Name> {
 
 // The rooms where anyone may count, in order of name.
 pub fn Attendance.rooms(self) -> List<Name> {
+  claim every person: Name {
+    every room: Name {
+      if @counts(person, room) { result.has(room) }
+    }
+  }
+
   var found = Set<Name>()
-  for _, person in @people { found.extend(person.rooms_named()) }
+  for _, person in @people {
+    invariant every name, other in @people {
+      every room: Name {
+        if not _rest.has(name) and other.counts_in(room) { found.has(room) }
+      }
+    }
+
+    found.extend(person.rooms_named())
+  }
+
+  prove every room in found { found.keys().has(room) }
   found.keys().sorted()
 }

@@ -24,18 +24,19 @@ pub fn covers_every_age(bands: [Band]) -> Bool {
 
 // A child gets the oldest band that they have reached, or the strictest ratio if their age isn't
 // known.
-pub fn Ratios.at_age(self, months: Size?) -> Ratio {
-  claim if months is some(age) {
-    any band in @bands {
-      result == band.ratio and band.from_months <= age and every other in @bands {
+pub spec fn Ratios.assigns(self, ratio: Ratio, months: Size?) -> Bool {
+  any band in @bands {
+    ratio == band.ratio and match months {
+      some(age) => band.from_months <= age and every other in @bands {
         other.from_months <= band.from_months or age < other.from_months
       }
+      none => every other in @bands { ratio <= other.ratio }
     }
   }
+}
 
-  claim if months is none {
-    @bands.any(band => result == band.ratio) and @bands.all(band => result <= band.ratio)
-  }
+pub fn Ratios.at_age(self, months: Size?) -> Ratio {
+  claim @assigns(result, months)
 
   band = match months {
     some(age) => @bands.last_where(band => band.from_months <= age)
@@ -45,34 +46,32 @@ pub fn Ratios.at_age(self, months: Size?) -> Ratio {
   band?.ratio else panic("the first band starts at birth")
 }
 
-// `children` has each child's own ratio.
+// That many adults are enough, and one fewer wouldn't be. `children` has each child's own ratio.
+pub spec fn is_just_enough(adults: Int, rule: MixedAges, children: [Ratio]) -> Bool {
+  if children.is_empty() { return adults == 0 }
+  adults > 0 and match rule {
+    :strictest => children.all(ratio => adults * ratio >= children.size)
+      and children.any(ratio => (adults - 1) * ratio < children.size)
+    :majority => any ratio in children {
+      prevails(ratio, children) and (adults - 1) * ratio < children.size <= adults * ratio
+    }
+    :weighted => (adults - 1) * parts_per_adult
+      < children.sum(ratio => share_of_adult(ratio))
+      <= adults * parts_per_adult
+  }
+}
+
 pub fn adults_needed(rule: MixedAges, children: [Ratio]) -> Size {
+  claim is_just_enough(result, rule, children)
+
   // Whatever the rule, children are never left alone, and an empty room needs nobody.
   claim (result == 0) == children.is_empty()
-
-  // That many adults are enough, and one fewer wouldn't be.
-  claim if rule is :strictest and result > 0 {
-    children.all(ratio => result * ratio >= children.size)
-      and children.any(ratio => (result - 1) * ratio < children.size)
-  }
-
-  // That many adults are just enough at the ratio that prevails.
-  claim if rule is :majority and result > 0 {
-    any ratio in children {
-      prevails(ratio, children) and (result - 1) * ratio < children.size <= result * ratio
-    }
-  }
 
   // However ties fall, a ratio that more than half of the children have is never exceeded.
   claim every ratio in children {
     if rule is :majority and 2 * children.count_of(ratio) > children.size {
       result * ratio >= children.size
     }
-  }
-
-  spec parts = children.sum(ratio => share_of_adult(ratio))
-  claim if rule is :weighted {
-    (result - 1) * parts_per_adult < parts <= result * parts_per_adult
   }
 
   if children.is_empty() { return 0 }

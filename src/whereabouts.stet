@@ -25,6 +25,44 @@ pub fn applies(event: Event, kind: Kind) -> Bool {
   kind is :adult or event.action is not :start_break
 }
 
+// Where a person counts, given everyone's events so far. It's the rule at the top of this file.
+pub spec fn is_in(room: Name, person: Name, kind: Kind, history: [Event]) -> Bool {
+  (any event in history {
+    is_latest(event, person, kind, history) and event.action.enters(room)
+  })
+    and (kind is :child or every event in history {
+      if is_latest(event, person, kind, history) { event.action.enters(room) }
+    })
+}
+
+pub spec fn is_latest(event: Event, person: Name, kind: Kind, history: [Event]) -> Bool {
+  event.person == person and applies(event, kind) and every other in history {
+    if other.person == person and applies(other, kind) { other.at <= event.at }
+  }
+}
+
+pub spec fn Whereabouts.has_followed(self, person: Name, history: [Event]) -> Bool {
+  every event: Event {
+    @seen.has(event) == (history.has(event) and event.person == person)
+  }
+}
+
+pub proof fn whereabouts_follow_the_rule(
+  found: Whereabouts,
+  person: Name,
+  history: [Event],
+  room: Name,
+) {
+  require found.has_followed(person, history)
+
+  claim found.counts_in(room) == is_in(room, person, found.kind, history)
+
+  prove every event: Event {
+    found.latest.has(event)
+      == (history.has(event) and is_latest(event, person, found.kind, history))
+  }
+}
+
 pub fn Whereabouts.new(kind: Kind) -> Whereabouts {
   claim result.kind == kind and result.seen.is_empty()
 
@@ -52,6 +90,12 @@ pub fn Whereabouts.counts_in(self, room: Name) -> Bool {
 
 // The rooms that the latest events name, which are the only ones where the person can count.
 pub fn Whereabouts.rooms_named(self) -> List<Name> {
+  claim every room: Name {
+    result.has(room) == any event in @latest { event.action.enters(room) }
+  }
+
+  claim result.is_empty() == @latest.all(event => event.action.room() is none)
+
   @latest.filter_map(event => event.action.room())
 }
 
