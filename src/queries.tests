@@ -1,0 +1,67 @@
+// Compares what the coordinator reads about a sample day with what the model says.
+import random
+import time
+import tzdata
+import ./commands
+import ./model { Model }
+import ./protocol
+import ./sample_days { SampleDay, Step }
+
+// Each event comes from one of two tablets.
+fn state_after(steps: [Step], now: Moment) -> State {
+  var state = State {}
+  for i, step in steps {
+    :command(command) = protocol.parse(step.line()) else panic("a step is a command")
+    if step is not :tap(tap) {
+      expect commands.run(edit state, command, :coordinator, "maria", now).starts_with("OK")
+    } else if tap.at > now + 5m {
+      expect commands.run(edit state, command, :tablet, "door-{i % 2}", now) fails :future
+    } else {
+      expect commands.run(edit state, command, :tablet, "door-{i % 2}", now).starts_with("OK")
+    }
+  }
+
+  state
+}
+
+// Returns the lines that follow the count.
+fn ask(state: State, day: SampleDay, line: Str) -> List<Text> {
+  :query(query) = protocol.parse(line) else panic("that is a query")
+  local = tzdata.load(day.calendar.zone) else panic("that is a zone")
+  reply = run(state, query, local, day.now)
+  lines = reply.lines().map(it => "{it}")
+  expect lines[0] == "OK {lines.size - 1}"
+  lines[1..]
+}
+
+test "WHO lists the people whom the model puts in each room" (seed: Int) {
+  var rng = random.new(seed)
+  day = SampleDay.draw(edit rng)
+  (state, expected) = (state_after(day.steps, day.now), Model.of(day))
+  for at in expected.cuts().filter(at => at < day.calendar.end) {
+    lines = sample_days.room_names.flat_map(room => {
+      group = expected.group_in(room, at)
+      group.children.map(name => "{room} child {name}")
+        + group.adults.map(name => "{room} adult {name}")
+    })
+
+    expect ask(state, day, "WHO {time.Timestamp.of(at)}") == lines
+  }
+}
+
+test "every answer is the same in any order of arrival, and with repeats" (seed: Int) {
+  var rng = random.new(seed)
+  day = SampleDay.draw(edit rng)
+
+  // Entries replace each other, so they keep their order, and the events fall anywhere among them.
+  var shuffled = day.steps.filter(step => step is not :tap(_) | :void(_))
+  for step in day.steps.filter(step => step is :tap(_) | :void(_)) {
+    for _ in 0..=rng.below(2) { shuffled.insert(rng.below(shuffled.size + 1), step) }
+  }
+
+  (one, other) = (state_after(day.steps, day.now), state_after(shuffled, day.now))
+  for word in ["ACCOUNT", "EVENTS"] {
+    line = "{word} {day.calendar.date}"
+    expect ask(one, day, line) == ask(other, day, line)
+  }
+}
