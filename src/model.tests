@@ -76,8 +76,119 @@ pub fn Model.group_in(self, room: Text, at: Moment) -> Group {
   group
 }
 
+// The events that the account covers.
+pub fn Model.taps_today(self) -> List<Tap> {
+  @taps.filter(tap => @calendar.start <= tap.at < @until)
+}
+
+// The rooms in which a child was left from an earlier day.
+pub fn Model.overnight_rooms(self, person: Text) -> List<Text> {
+  @last_taps(person, @calendar.start - 1us).filter_map(tap => tap.room)
+}
+
+pub fn Model.was_used(self, room: Text) -> Bool {
+  @taps_today().any(tap => tap.room == room)
+    or everyone().any(person => @overnight_rooms(person).has(room))
+}
+
 // The moments at which anything can change, from the day's start to the account's end.
 pub fn Model.cuts(self) -> List<Moment> {
   inside = @taps.map(tap => tap.at).filter(at => @calendar.start < at < @until)
   Set.of(inside + [@calendar.start, @until]).keys().sorted()
+}
+
+// ## Staffing
+
+pub fn Model.age_of(self, child: Text) -> Int? {
+  born = try @births.get(child)
+  today = @calendar.date
+  if born > today { return none }
+  12 * (today.year - born.year) + today.month - born.month - Int(today.day < born.day)
+}
+
+fn Model.ratio_of(self, child: Text) -> Int {
+  age = @age_of(child) else return @bands.map(band => band.1).sorted()[0]
+  @bands.filter(band => band.0 <= age).reversed()[0].1
+}
+
+// Tries each number of adults in turn. Every ratio of a sample day divides 6.
+pub fn Model.adults_needed(self, group: Group) -> Int {
+  ratios = group.children.map(child => @ratio_of(child))
+  commonest = ratios.filter(
+    ratio => ratios.all(other => ratios.count(r => r == other) <= ratios.count(r => r == ratio))
+  )
+  var adults = 0
+  loop {
+    is_enough = match @rule {
+      "weighted" => ratios.sum(ratio => 6 / ratio) <= 6 * adults
+      "majority" => commonest.all(ratio => ratios.size <= ratio * adults)
+      else => ratios.all(ratio => ratios.size <= ratio * adults)
+    }
+
+    if is_enough { return adults }
+    adults += 1
+  }
+}
+
+// What a room lacks, in the account's words. It's short unless this is empty.
+pub fn Model.lacks(self, group: Group) -> List<Text> {
+  if group.children.is_empty() { return [] }
+  var lacking = List<Text>()
+  missing = @adults_needed(group) - group.adults.size
+  if missing > 0 {
+    lacking.push(if missing == 1 { "1 adult" } else { "{missing} adults" })
+  }
+
+  for needed in @rooms.get(group.room) else [] {
+    if not group.adults.any(adult => @adults[adult].has(needed)) { lacking.push(needed) }
+  }
+
+  lacking
+}
+
+pub fn Group.without(self, gone: [Text]) -> Group {
+  Group { ..self, adults: @adults.filter(adult => not gone.has(adult)) }
+}
+
+pub fn Group.joined_by(self, helpers: [Text]) -> Group {
+  Group { ..self, adults: @adults + helpers }
+}
+
+pub data Loan { adult: Text, from: Text }
+
+// Those who could leave their room if nobody else did, and would lessen what `short` lacks.
+pub fn Model.spare_for(self, short: Group, groups: [Group]) -> List<Loan> {
+  groups.flat_map(group => {
+    group.adults
+      .filter(adult => @lacks(group.without([adult])).is_empty())
+      .filter(adult => @lacks(short.joined_by([adult])) != @lacks(short))
+      .map(adult => Loan { adult, from: group.room })
+  })
+}
+
+// ## Times
+
+pub fn Model.show(self, at: Moment) -> Text {
+  if at == @calendar.end { return "24:00" }
+  offset = if at < @calendar.change { @calendar.offsets.0 } else { @calendar.offsets.1 }
+  seconds = (at.seconds() + 60 * offset) % 86_400
+  var text = "{(seconds / 3600).zero_pad(2)}:{(seconds / 60 % 60).zero_pad(2)}"
+  if at.micros() % 60_000_000 != 0 { text.add(":{(seconds % 60).zero_pad(2)}") }
+  if @calendar.offsets.0 != @calendar.offsets.1 {
+    sign = if offset < 0 { "-" } else { "+" }
+    text.add("({sign}{(offset.abs() / 60).zero_pad(2)}{(offset.abs() % 60).zero_pad(2)})")
+  }
+
+  text
+}
+
+// How many of the day's minutes have a part in any of these spans.
+pub fn Model.minutes_in(self, spans: [(Moment, Moment)]) -> Text {
+  var count = 0, minute = @calendar.start
+  while minute < @calendar.end {
+    if spans.any(((start, end)) => start < minute + 1m and minute < end) { count += 1 }
+    minute += 1m
+  }
+
+  if count == 1 { "1 minute" } else { "{count.with_commas()} minutes" }
 }

@@ -4,6 +4,7 @@ import time
 import tzdata
 import ./commands
 import ./model { Model }
+import ./model_account
 import ./protocol
 import ./sample_days { SampleDay, Step }
 
@@ -49,6 +50,13 @@ test "WHO lists the people whom the model puts in each room" (seed: Int) {
   }
 }
 
+test "the account reads as the model's does, and its suggestions are fair" (seed: Int) {
+  var rng = random.new(seed)
+  day = SampleDay.draw(edit rng)
+  lines = ask(state_after(day.steps, day.now), day, "ACCOUNT {day.calendar.date}")
+  model_account.expect_account(Model.of(day), lines)
+}
+
 test "every answer is the same in any order of arrival, and with repeats" (seed: Int) {
   var rng = random.new(seed)
   day = SampleDay.draw(edit rng)
@@ -63,5 +71,23 @@ test "every answer is the same in any order of arrival, and with repeats" (seed:
   for word in ["ACCOUNT", "EVENTS"] {
     line = "{word} {day.calendar.date}"
     expect ask(one, day, line) == ask(other, day, line)
+  }
+}
+
+test "the sample days lead to every kind of line" {
+  var accounts = ""
+  for seed in 0..200 {
+    var rng = random.new(seed)
+    day = SampleDay.draw(edit rng)
+    accounts.add(
+      ask(state_after(day.steps, day.now), day, "ACCOUNT {day.calendar.date}").join("\n")
+    )
+  }
+
+  for words in [
+    ", until ", "never short", "  cover: ", "partial cover: ", "no cover left", "nobody could be",
+    "could spare", ") and ", ":40(", "(+1030)", "lacks lead", "lacks 2 adults",
+  ] {
+    expect accounts.contains(words)
   }
 }
