@@ -1,9 +1,13 @@
 // These tests run the real main on a simulated network, disk and clock, which starts just after
 // 09:00 UTC on 2027-03-01.
+import random
 import tasks
 import server/scenarios {
   checkpoint, close, power_loss, send_sigterm, set_disk_fault, start, write_bytes,
 }
+import ./model { Model }
+import ./model_account
+import ./sample_days { SampleDay }
 
 with scenarios
 
@@ -177,6 +181,21 @@ test "a late event corrects an account, under rules that were entered before a r
     start([])
     expect send("back", "ARRIVE 2027-01-07T08:10:00Z ann red") == "OK"
     expect ask("ACCOUNT 2027-01-07").contains("SHORT 09:00-09:10 (10 minutes)")
+  })
+}
+
+test "a sample day that's read back from the disk gives the model's account" (seed: Int) {
+  var rng = random.new(seed)
+  var day = SampleDay.draw(edit rng)
+  day.now = day.calendar.end + 48h  // The server's clock is later than any sample day.
+  with_server(() => {
+    replies = ask(day.steps.map(step => step.line()).join("\n"))
+    expect replies.lines().count(reply => reply.starts_with("OK")) == day.steps.size
+
+    power_loss()
+    start(["--listen=127.0.0.1:8090", "--zone={day.calendar.zone}"])
+    lines = ask("ACCOUNT {day.calendar.date}").lines().map(line => "{line}")
+    model_account.expect_account(Model.of(day), lines[1..])
   })
 }
 

@@ -32,10 +32,8 @@ pub fn expect_account(expected: Model, lines: [Text]) {
     slots += simultaneous
   }
 
-  expect lines
-      .filter(line => not line.starts_with("check: "))
-      .map(line => with_sorted_choices(line))
-    == account_lines(expected, slots)
+  expect lines.map(line => with_sorted_choices(line))
+    == account_lines(expected, slots) + checks(expected).map(words => "check: {words}")
 }
 
 // ## Reading and judging the suggestions
@@ -165,4 +163,58 @@ fn span(expected: Model, slots: [Slot]) -> Text {
 
 fn minutes(expected: Model, slots: [Slot]) -> Text {
   expected.minutes_in(slots.map(slot => (slot.start, slot.end)))
+}
+
+// ## The records to check
+
+fn checks(expected: Model) -> List<Text> {
+  unknown = room_names.filter(room => expected.was_used(room) and not expected.rooms.has(room))
+  unknown.map(room => "room {room} isn't entered for this day, so no qualification is asked of it")
+    + model.everyone().flat_map(person => checks_on(expected, person))
+}
+
+fn checks_on(expected: Model, person: Text) -> List<Text> {
+  own = expected.taps_today().filter(tap => tap.person == person)
+  is_child = not expected.adults.has(person)
+  stayed_overnight = not expected.overnight_rooms(person).is_empty()
+  var found = List<Text>()
+  if is_child and expected.age_of(person) is none and (stayed_overnight or not own.is_empty()) {
+    found.push("{person} isn't entered for this day, so counts as a child at the strictest ratio")
+  }
+
+  if stayed_overnight {
+    found.push("{person} still counts as present from an earlier day")
+  }
+
+  for at in expected.cuts() {
+    shown = expected.show(at)
+    if is_child and own.any(tap => tap.at == at and tap.verb is :start_break) {
+      found.push("{person} is a child, so the break at {shown} is ignored")
+    }
+
+    taps = expected.last_taps(person, at).filter(tap => tap.at == at and own.has(tap))
+    if taps.any(one => taps.any(other => one.room != other.room)) {
+      place = if is_child { "each room named" } else { "no room" }
+      found.push(
+        "{person} has events at {shown} that disagree, so counts in {place} until the next"
+      )
+    }
+
+    if not taps.is_empty()
+        and taps.all(tap => tap.verb is not :arrive)
+        and not is_signed_in_before(expected, person, at) {
+      found.push("{person} has an event at {shown} without having been signed in")
+    }
+  }
+
+  day_end = expected.calendar.end
+  if expected.until == day_end and is_signed_in_before(expected, person, day_end) {
+    found.push("{person} was never signed out")
+  }
+
+  found
+}
+
+fn is_signed_in_before(expected: Model, person: Text, at: Moment) -> Bool {
+  expected.last_taps(person, at - 1us).any(tap => tap.verb is not :leave)
 }

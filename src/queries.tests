@@ -50,6 +50,25 @@ test "WHO lists the people whom the model puts in each room" (seed: Int) {
   }
 }
 
+test "EVENTS lists each of the day's events once, in order, and marks the void ones" (seed: Int) {
+  var rng = random.new(seed)
+  day = SampleDay.draw(edit rng)
+  var times = Map<Text, Moment>()
+  for step in day.steps {
+    match step {
+      :void(tap) => times[step.line()] = tap.at
+      :tap(tap) if tap.at <= day.now + 5m and not day.steps.has(:void(tap)) =>
+        times[step.line()] = tap.at
+      else => {}
+    }
+  }
+
+  times.retain((_, at) => day.calendar.start <= at < day.calendar.end)
+  lines = ask(state_after(day.steps, day.now), day, "EVENTS {day.calendar.date}")
+  expect lines.sorted() == times.keys().sorted()
+  expect lines.map(line => times[line]).is_sorted()
+}
+
 test "the account reads as the model's does, and its suggestions are fair" (seed: Int) {
   var rng = random.new(seed)
   day = SampleDay.draw(edit rng)
@@ -85,8 +104,26 @@ test "the sample days lead to every kind of line" {
   }
 
   for words in [
-    ", until ", "never short", "  cover: ", "partial cover: ", "no cover left", "nobody could be",
-    "could spare", ") and ", ":40(", "(+1030)", "lacks lead", "lacks 2 adults",
+    ", until ",
+    "never short",
+    "  cover: ",
+    "partial cover: ",
+    "no cover left",
+    "nobody could be",
+    "could spare",
+    ") and ",
+    ":40(",
+    "(+1030)",
+    "lacks lead",
+    "lacks 2 adults",
+    "room attic isn't entered",
+    "at the strictest ratio",
+    "from an earlier day",
+    "is ignored",
+    "counts in no room",
+    "counts in each room",
+    "without having been",
+    "never signed out",
   ] {
     expect accounts.contains(words)
   }
