@@ -110,11 +110,7 @@ fn Records.refresh(self, edit rooms_now: Map<Name, Room>, names: [Name], present
   proved require present.agrees_with(@setup)
   claim @has_refreshed(rooms_now, old rooms_now, names, present.seen)
 
-  for done, name in names {
-    invariant @has_refreshed(rooms_now, old rooms_now, names[..done], present.seen)
-
-    rooms_now[name] = @room(name, present)
-  }
+  for name in names { rooms_now[name] = @room(name, present) }
 }
 
 fn Records.room(self, name: Name, present: Attendance) -> Room {
@@ -143,7 +139,6 @@ fn Records.room(self, name: Name, present: Attendance) -> Room {
     attendance.attendance_follows_the_rule(present, @setup, person, name)
   }
 
-  prove @has_its_adults(room, present.seen)
   prove @has_its_children(room, children, present.seen)
   prove @needs_adults_for(room, children, child_ratios)
   room
@@ -178,7 +173,6 @@ fn Account.add_period(
 
   proof no_adult_is_in_two_rooms(records, all_rooms, records.history_at(start))
   found = cover.shortages(all_rooms)
-  prove cover.are_right(found, all_rooms)
   proof each_room_is_short_once(found, all_rooms)
   for done, shortage in found {
     invariant @adds_to(before, found[..done], start, end) and @is_in_order_until(end)

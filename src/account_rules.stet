@@ -146,7 +146,6 @@ pub proof fn a_child_counts_until_signed_out(
   }
 
   if records.earlier.has(entry) { a_child_is_somewhere(records.earlier, entry, entered) }
-  prove records.history_at(at).has(entry)
   a_child_is_somewhere(records.history_at(at), entry, entered)
   prove every room in all_rooms {
     if records.places(child, room.name, records.history_at(at)) {

@@ -1,4 +1,6 @@
 // Who is where, at one point in a day.
+part proofs/attendance
+
 import ./events { Event }
 import ./names { Name }
 import ./register { Setup }
@@ -37,33 +39,17 @@ pub fn Attendance.at_midnight(setup: Setup, earlier: [Event]) -> Attendance {
     attendance.observe(setup, event)
   }
 
-  prove every name, person in attendance.people {
-    is_carried_over(name, setup, earlier)
-      == (person.kind is :child and any event in person.latest { event.action.room() is not none })
-  } by {
-    stays_overnight(person, name, earlier)
-  }
-
-  spec everyone = attendance.people
+  proof who_stays_overnight(attendance, setup)
   var people = take attendance.people
   people.retain((_, person) => person.kind is :child and not person.rooms_named().is_empty())
-  prove every name, _ in people { is_carried_over(name, setup, earlier) }
-  prove every name, _ in everyone {
-    if is_carried_over(name, setup, earlier) { people.has(name) }
-  }
-
-  prove every name: Name {
-    if is_carried_over(name, setup, earlier) { everyone.has(name) }
+  prove every name, person in people {
+    is_carried_over(name, setup, earlier) and person.has_followed(name, earlier)
   }
 
   prove every name: Name { people.has(name) == is_carried_over(name, setup, earlier) }
-  spec carried = earlier.filter(event => people.has(event.person))
-  prove every event: Event {
-    carried.has(event) == (earlier.has(event) and people.has(event.person))
-  }
 
-  prove every name, person in people { person.has_followed(name, earlier) }
-  prove every name, person in people { person.has_followed(name, carried) }
+  spec carried = earlier.filter(event => people.has(event.person))
+  proof others_events_are_dropped(people, earlier)
   Attendance { people, seen: proof_only(carried) }
 }
 
@@ -71,8 +57,7 @@ pub fn Attendance.observe(edit self, setup: Setup, event: Event) {
   claim @seen == old @seen + [event]
   claim if (old self).agrees_with(setup) { @agrees_with(setup) }
 
-  // Only the event's own person moves, and only out of the rooms that they were in, or into its
-  // own.
+  // Only the event's person moves, and only out of the rooms they were in or into the one it names.
   claim every person: Name {
     every room: Name {
       if @counts(person, room) != (old self).counts(person, room) {
@@ -106,27 +91,6 @@ pub proof fn attendance_follows_the_rule(
 
   if present.people.get(person) is some(found) {
     whereabouts.whereabouts_follow_the_rule(found, person, present.seen, room)
-  }
-}
-
-proof fn stays_overnight(found: Whereabouts, person: Name, earlier: [Event]) {
-  require found.has_followed(person, earlier)
-
-  claim if found.kind is :child {
-    (any room: Name { whereabouts.is_in(room, person, :child, earlier) })
-      == any event in found.latest { event.action.room() is not none }
-  }
-
-  prove every room: Name {
-    found.counts_in(room) == whereabouts.is_in(room, person, found.kind, earlier)
-  } by {
-    whereabouts.whereabouts_follow_the_rule(found, person, earlier, room)
-  }
-
-  prove every event in found.latest {
-    if found.kind is :child and event.action.room() is some(room) {
-      whereabouts.is_in(room, person, :child, earlier)
-    }
   }
 }
 

@@ -31,16 +31,7 @@ pub fn shortages(all_rooms: [Room]) -> List<Shortage> {
 
   spare = spare_adults(all_rooms)
   loans = suggest(all_rooms, spare)
-  var found = List<Shortage>()
-  for at, room in short {
-    invariant found.map(shortage => shortage.room) == short[..at]
-    invariant every shortage in found { shows_its_loans(shortage, loans) }
-    invariant names_the_spare_adults(found, all_rooms)
-
-    found.push(Shortage { room, cover: cover_for(room, spare, loans) })
-  }
-
-  prove lists_the_short_rooms(found, all_rooms)
+  found = short.map(room => Shortage { room, cover: cover_for(room, spare, loans) })
   proof nobody_is_sent_twice(found, all_rooms, loans)
   proof lenders_keep_enough(found, all_rooms, loans)
   proof short_rooms_lend_nobody(found, all_rooms, loans)
@@ -69,9 +60,7 @@ fn spare_adults(all_rooms: [Room]) -> List<Helper> {
   claim every helper: Helper { result.has(helper) == is_spare(helper, all_rooms) }
 
   var spare = List<Helper>()
-  for at, room in all_rooms {
-    invariant every helper: Helper { spare.has(helper) == is_spare(helper, all_rooms[..at]) }
-
+  for room in all_rooms {
     spec before = spare
     for seen, adult in room.adults {
       invariant every helper: Helper {
@@ -80,11 +69,6 @@ fn spare_adults(all_rooms: [Room]) -> List<Helper> {
             or (room.adults[..seen].has(helper.adult) and can_spare(room, helper)))
       }
 
-      proof filter_same(
-        room.adults,
-        other => not [adult.name].has(other.name),
-        other => other.name != adult.name,
-      )
       if room.copes_without([adult.name]) { spare.push(Helper { adult, from: room.name }) }
     }
   }

@@ -98,6 +98,10 @@ fn by_strictest(children: [Ratio]) -> Size {
 
 fn by_majority(children: [Ratio]) -> Size {
   require children.size > 0
+  claim is_just_enough(result, :majority, children)
+  claim every ratio in children {
+    if 2 * children.count_of(ratio) > children.size { result * ratio >= children.size }
+  }
 
   commonest = Set.of(children)
       .keys()

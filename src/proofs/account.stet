@@ -52,16 +52,9 @@ proof fn same_people_same_room(records: Records, room: Room, one: [Event], other
   }
 
   claim if records.describes(room, one) { records.describes(room, other) }
-
-  prove every children: List<Name> {
-    if records.has_its_children(room, children, one) {
-      records.has_its_children(room, children, other)
-    }
-  }
-
-  prove if records.has_its_adults(room, one) { records.has_its_adults(room, other) }
 }
 
+// A room that isn't worked out again has the same people as before, so it's still right.
 proof fn refreshed_rooms_are_current(
   records: Records,
   rooms_before: Map<Name, Room>,
@@ -82,7 +75,6 @@ proof fn refreshed_rooms_are_current(
   claim records.has_current(rooms_now, present.seen)
 
   counts_are_places(records, before)
-  counts_are_places(records, present)
   prove every name, room in rooms_before {
     if not names.has(name) { records.describes(room, present.seen) }
   } by {
@@ -124,11 +116,6 @@ proof fn instants_are_in_order(all: [Event]) {
   if all.size > 0 {
     rest = all[instants[0].size..]
     instants_are_in_order(rest)
-    prove instants == [instants[0]] + rest.chunks_by(event => event.at)
-    prove all == instants[0] + rest
-    prove every event in instants[0] { event.at == all[0].at }
-    prove every instant in instants[1..] { rest.has(instant[0]) }
-    prove every instant in instants[1..] { all[0].at <= instant[0].at }
   }
 }
 
@@ -138,6 +125,7 @@ spec fn Records.has_these_rooms(self, all_rooms: [Room], start: Moment, end: Mom
   }
 }
 
+// No event falls between one instant and the next, so the rooms are right for all of that time.
 proof fn rooms_stay_as_they_are(
   records: Records,
   rooms_now: Map<Name, Room>,
@@ -156,23 +144,6 @@ proof fn rooms_stay_as_they_are(
   all_rooms = rooms_now.entry_list().map(entry => entry.value)
   claim records.has_these_rooms(all_rooms, start, end)
 
-  prove every i in 0..done {
-    every event in instants[i] { event.at <= start }
-  }
-
-  prove every i in done..instants.size {
-    every event in instants[i] { end <= event.at }
-  }
-
-  prove every event in records.events { event.at <= start or end <= event.at }
-  prove every event: Event {
-    (any instant in instants[..done] { instant.has(event) })
-        == (records.events.has(event) and event.at <= start)
-      or start >= end
-  }
-
-  prove every name, room in rooms_now { all_rooms.has(room) and room.name == name }
-  prove records.are_the_rooms(all_rooms, history)
   prove every at: Moment {
     if start <= at < end { records.are_the_rooms(all_rooms, records.history_at(at)) }
   } by {
@@ -196,10 +167,6 @@ proof fn same_events_same_rooms(records: Records, all_rooms: [Room], one: [Event
     every name: Name {
       records.places(person, name, one) == records.places(person, name, other)
     }
-  }
-
-  prove every room in all_rooms { records.describes(room, other) } by {
-    same_people_same_room(records, room, one, other)
   }
 }
 
@@ -232,10 +199,9 @@ proof fn each_room_is_short_once(found: [Shortage], all_rooms: [Room]) {
   require cover.lists_the_short_rooms(found, all_rooms), all_rooms.all_distinct(room => room.name)
 
   claim found.all_distinct(shortage => shortage.room.name)
-
-  prove found.map(shortage => shortage.room).all_distinct(room => room.name)
 }
 
+// In the period, `all_rooms` and `found` show that the account is right. Before it, it's unchanged.
 proof fn one_more_period(
   before: Account,
   after: Account,
@@ -250,22 +216,6 @@ proof fn one_more_period(
   require cover.are_right(found, all_rooms), after.adds_to(before, found, start, end)
 
   claim after.is_right_until(end, records)
-
-  prove every at: Moment {
-    if start <= at < end { after.is_right_at(at, records) }
-  } by {
-    prove records.are_the_rooms(all_rooms, records.history_at(at))
-    prove after.shows_just(found, at)
-  }
-
-  prove every at: Moment {
-    if records.day.start <= at < start { after.is_right_at(at, records) }
-  } by {
-    prove before.is_right_at(at, records)
-    prove every shown: List<Shortage> {
-      if before.shows_just(shown, at) { after.shows_just(shown, at) }
-    }
-  }
 }
 
 // ## A child who wasn't signed out

@@ -86,7 +86,6 @@ proof fn another_loan_frees_nobody(helper: Helper, all_rooms: [Room], loans: [Lo
 
   before = gone_from(helper.from, loans) + [helper.adult.name]
   after = gone_from(helper.from, loans + [loan]) + [helper.adult.name]
-  prove every name in before { after.has(name) }
   prove every room in all_rooms {
     if room.is_staffed_by(room.adults.filter(adult => not after.has(adult.name))) {
       room.is_staffed_by(room.adults.filter(adult => not before.has(adult.name)))
@@ -171,17 +170,12 @@ proof fn nobody_is_sent_twice(found: [Shortage], all_rooms: [Room], loans: [Loan
 
   claim sends_spare_adults_once(found)
 
-  just_the_short_rooms_are_listed(found, all_rooms)
   prove every shortage in found {
     shortage.cover.suggested.all_distinct(helper => helper.adult.name)
   }
 
   prove every shortage in found {
     every helper in shortage.cover.suggested { loans.has(Loan { helper, to: shortage.room.name }) }
-  }
-
-  prove every shortage in found {
-    every helper in shortage.cover.suggested { shortage.cover.spare.has(helper) }
   }
 }
 
@@ -207,7 +201,6 @@ proof fn short_rooms_lend_nobody(found: [Shortage], all_rooms: [Room], loans: [L
   lenders_keep_enough(found, all_rooms, loans)
   prove every shortage in found { staying_in(shortage.room, found) == shortage.room.adults } by {
     prove not shortage.room.is_staffed_by(staying_in(shortage.room, found))
-    filter_all(shortage.room.adults, adult => not is_sent(adult.name, found))
   }
 }
 
@@ -248,7 +241,5 @@ proof fn could_still_go(
   the_lent_are_sent(found, all_rooms, loans, adult.name)
   gone = gone_from(room.name, loans) + [adult.name]
   one_more_goes(room.adults, gone_from(room.name, loans), adult.name)
-  prove staying_in(room, found).filter(other => other.name != adult.name)
-    == room.adults.filter(other => not gone.has(other.name))
   more_staff_do_no_harm(room, other => not gone.has(other.name), other => other.name != adult.name)
 }
