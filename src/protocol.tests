@@ -16,6 +16,7 @@ test "a line that can't be read is told why" {
   expect parse("EVENTS today") fails :bad_date
   expect parse([0xff]) fails :unknown
   expect parse("ARRIVE 2027-01-07T08:30:00Z ann") fails :arguments
+  expect parse(each("ACCOUNT", "VOID", "CHILD kit", "FORGET kit lou")) fails :arguments
   expect parse("LEAVE 2027-01-07T08:30:00 ann") fails :bad_time
   expect parse("LEAVE 2027-02-30T08:30:00Z ann") fails :bad_time
   expect parse("LEAVE 0000-01-01T00:00:00+01:00 ann") fails :bad_time

@@ -67,6 +67,15 @@ fn respond(caller: Caller, line: [u8], local: Zone) -> Text fails Rejection {
   // Only the coordinator's requests read the saved state, apart from within a write.
   claim before saved_state.Database.state(_) { caller.role is :coordinator }
 
+  // The reply is that of this caller's own request, so a failed save is never confirmed.
+  claim if succeeds {
+    any carry_out(who, carried_out, _) returned reply {
+      who == caller
+        and reply == result
+        and any protocol.parse(parsed) returned asked { parsed == line and asked == carried_out }
+    }
+  }
+
   request = protocol.parse(line)
   if not caller.may(request) { fail Rejection.forbidden }
   carry_out(caller, request, local) catch error.Error(failure) {
