@@ -108,7 +108,8 @@ fn shifted(date: Date, days: Int) -> Date { date.plus_days(days) else panic("tha
 fn draw_instant(edit rng: Rng, calendar: Calendar) -> Moment {
   near =
     pick(edit rng, [calendar.start, calendar.start, calendar.change, calendar.change, calendar.end])
-  near + pick(edit rng, [-72h, -30m, -30s, -1us, 0s, 0s, 20s, 40.5s, 1m, 90s, 5m, 30m, 2h])
+  near
+    + pick(edit rng, [-72h, -30m, -30s, -1us, 0s, 0s, 20s, 40.5s, 1m, 90s, 2m + 1us, 5m, 30m, 2h])
 }
 
 fn draw_tap(edit rng: Rng, instants: [Moment]) -> Tap {
