@@ -5,6 +5,7 @@
 - **Does a child who was never signed out count on the next day too?** Here, yes, until someone sends the missing departure.
 - **What about an adult who was never signed out?** Here they count until midnight and no longer, so that a forgotten tap can't hide the next day's shortages. Night staff have to tap in again at midnight.
 - **Does every adult in a room need its qualifications?** Here, one holder of each is enough, and every adult counts toward the ratio.
+- **May a tablet be told that another door has already sent an event?** Here, no, since it could then test guesses at where a child was (rule 7). It gets a plain `OK`, which counts toward its quota.
 - **How long are the records kept?** Here, forever.
 
 ## Rules that must always hold
@@ -13,7 +14,7 @@
 3. A suggested cover never leaves another room short.
 4. The same events give the same account in any arrival order.
 5. Every minute in which a room was short is in the account, and no other.
-6. An event that a tablet was told is saved is never lost.
+6. An event that a tablet was told is saved is never lost or altered. It's only voided if the coordinator asks, and then for good.
 7. Only the coordinator changes the rules or reads where the children were.
 
 ## Other rules

@@ -93,22 +93,37 @@ A write gets `OK` once it's on disk. A repeated event gets `OK duplicate`, but a
 **A tablet should keep each event until it gets an `OK`.** Sending it again is always safe, so do that later after no reply, `ERR down`, `ERR quota` or `ERR future`. The server closes the connection after `ERR down`, `unauthorized`, `unknown` and `too_long`, and after an hour of silence.
 
 ## What's proved
-Given the events that are passed in for a person:
+**The account,** as it's worked out before being put into words. These hold at every moment of the day so far, given the day's events, each person's last events before it, the entries that apply and the children's ages (src/account_rules.stet):
+- Each room has just the people whom their latest events put there, and the order of those events and their repeats make no difference to that.
 - An adult never counts in two rooms at once.
-- A child who entered a room, and hasn't been signed out since, counts in some room.
-- Nobody counts in a room that they didn't enter, or have since left.
-- Where they count doesn't depend on the events' order, or on repeats.
+- A child who entered a room, that day or earlier, and hasn't been signed out since, counts in some room, and that room needs an adult.
+- Each child gets their age's ratio, or the strictest if their age isn't known. Under each of the three rules for mixed ages, a room needs the fewest adults that are enough.
+- Every room that's short, in numbers or in qualifications, is in the account, and no other room is shown as short.
 
-Given who is in each room:
-- With all the suggested covers taken at once, no room that lends an adult is short, in numbers or in qualifications, and nobody is sent to two rooms. The search checks each loan before it makes it.
-- A room with children needs at least one adult. Given each child's ratio, `strictest` and `weighted` ask for the fewest adults that are enough.
+**Its cover,** at each of those moments (src/cover_rules.stet):
+- The spare adults are just those who would help, and whose own room could do without them. Each really is in the room that's named.
+- Only spare adults are suggested, and nobody twice. With all the suggestions followed at once, no room that lends an adult is short. The search checks each loan before it makes it.
+- A cover is marked complete if, and only if, its room then has enough.
+- Once they're followed, nobody else could be spared who would help a room that's still short.
 
-And the only request that's carried out for a caller signed in as a tablet is an event.
+**Writes,** for every request:
+- No write removes or alters a saved event, or brings a void one back. That's also checked at each write.
+- An event is added or voided when a request asks for that, and not otherwise. Which events are saved, and which are void, doesn't depend on the order of the accepted requests, or on repeats.
+- A write only gets an `OK` to send once the store has said that it's saved.
+- A tablet's event is accepted unless it's more than five minutes ahead, the tablet's quota is used up, or the store fails.
+
+**Access,** given the role that a caller signed in with:
+- Only the coordinator's requests void an event, change an entry or run a query.
+- Unless the store fails, a tablet's reply depends only on the clock and on what was sent under its own name. So it shows nothing of other doors' events or of the entries. How long a reply takes isn't covered.
+
+The proofs take the store library on trust, and don't show that a request never panics.
 
 ## What's only tested or checked
-- The steps between those proofs are tested on random days, against a slow minute-by-minute model. They are finding each person's events, carrying children over midnight, ages, the `majority` rule, finding every short minute, naming the spare adults and their rooms, and putting each suggestion under the right room and time.
-- Other tests cover the account's wording, that all of it is the same in any arrival order, tokens, and that a confirmed event survives crashes and disk faults.
-- That no event is ever removed is checked at every write.
+- **Before the account's proof:** reading a line, finding a day's bounds and its events, leaving out the void ones, finding each person's last earlier events, choosing the dated entries, and counting a child's months. That the events found are in order and within the day is checked on every account.
+- **After it:** the words, times and counts of minutes that the coordinator reads, the `check` lines, and that a room which was never short is listed.
+- Both are tested on random days, whose whole account is compared line for line with a slow model's. The days have fractions of a second, voids, birthdays, changed and forgotten entries, and clock changes in several zones, and some are still going on. `WHO` and `EVENTS` are compared too, and some days go through the real server and a power failure.
+- That the whole text is the same in any arrival order, down to the choice among spare adults, is tested on those days.
+- Other tests cover tokens, `SETUP`, sending the replies, callers who act at once, and that a confirmed event survives crashes and disk faults.
 
 The search for cover is greedy. If rooms compete for overlapping qualifications, it can give a `partial cover` or none, where some other choice among the spare adults would have been enough.
 
