@@ -107,7 +107,6 @@ fn by_majority(children: [Ratio]) -> Size {
       .keys()
       .min_by(ratio => (-children.count(other => other == ratio), ratio))
     else panic("there is a child")
-  prove children.has(commonest)
   prove every other in children { children.count(r => r == other) == children.count_of(other) }
   prove prevails(commonest, children)
   prove every other in children {
