@@ -37,10 +37,14 @@ pub fn run(edit state: State, command: Command, role: Role, sender: Str, now: Mo
     }
   }
 
+  // Nobody's request touches another sender's quota or receipts.
+  claim state.usage.differs_only_at(old state.usage, sender)
   claim if role is :tablet and command is :record(event) and succeeds {
     state.receipts.only_adds(old state.receipts, sender, event)
-      and state.usage.differs_only_at(old state.usage, sender)
   }
+
+  claim (role is :tablet and command is :record(_))
+    or identical(state.receipts, (old state).receipts)
 
   // Only an entry changes the ratios, the rooms or the people.
   claim command is :enter(_) or identical(state.register, (old state).register)
