@@ -29,3 +29,14 @@ test "the coordinator is told of a duplicate, whoever sent it first" {
   expect run(edit state, departure(1), :tablet, "front", now) == "OK\n"
   expect run(edit state, departure(1), :coordinator, "maria", now) == "OK duplicate\n"
 }
+
+test "a tablet can't use up the quota of a coordinator who has the same name" {
+  now = Moment.epoch() + 12h
+  var state = State {}
+  for second in 0..10_000 {
+    expect run(edit state, departure(second), :tablet, "office", now) == "OK\n"
+  }
+
+  expect run(edit state, departure(10_000), :tablet, "office", now) fails :quota
+  expect run(edit state, departure(10_001), :coordinator, "office", now) == "OK\n"
+}
