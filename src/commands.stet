@@ -24,21 +24,29 @@ pub fn run(edit state: State, command: Command, role: Role, sender: Str, now: Mo
 
   // What a tablet is told, now or later, follows from the clock and from what that tablet has sent.
   // So it shows nothing of the log or the register.
-  spec writes = writes_on(old state, time.date(now), sender)
+  spec today = time.date(now)
+  spec writes = writes_on(old state, today, role, sender)
   claim if role is :tablet and command is :record(event) {
     if event.at > now + 5m {
       fails :future
     } else if (old state).receipts.has(sender, event) {
-      succeeds and result == "OK duplicate\n" and writes_on(state, time.date(now), sender) == writes
+      succeeds and result == "OK duplicate\n" and writes_on(state, today, role, sender) == writes
     } else if writes >= 10_000 {
       fails :quota
     } else {
-      succeeds and result == "OK\n" and writes_on(state, time.date(now), sender) == writes + 1
+      succeeds and result == "OK\n" and writes_on(state, today, role, sender) == writes + 1
     }
   }
 
-  // Nobody's request touches another sender's quota or receipts.
-  claim state.usage.differs_only_at(old state.usage, sender)
+  // Nobody's request touches another sender's quota or receipts, even if they share a name.
+  claim every other_role: Role {
+    every other: Text {
+      (other_role == role and other == sender)
+        or state.usage.row(usage_key(other_role, other))
+          == (old state).usage.row(usage_key(other_role, other))
+    }
+  }
+
   claim if role is :tablet and command is :record(event) and succeeds {
     state.receipts.only_adds(old state.receipts, sender, event)
   }
@@ -65,7 +73,7 @@ pub fn run(edit state: State, command: Command, role: Role, sender: Str, now: Mo
     :enter(entry) => state.register.enter(entry)
   }
 
-  count_write(edit state, sender, time.date(now))
+  count_write(edit state, usage_key(role, sender), time.date(now))
   reply
 }
 
@@ -90,17 +98,23 @@ pub proof fn arrival_order_leaves_no_trace(
     == standing_after(one, event, before)
 }
 
-spec fn writes_on(state: State, date: time.Date, sender: Str) -> Int {
-  if state.usage.row(sender) is some(usage) and usage.date == date { usage.writes } else { 0 }
+fn usage_key(_role: Role, sender: Str) -> Text { sender }
+
+spec fn writes_on(state: State, date: time.Date, role: Role, sender: Str) -> Int {
+  if state.usage.row(usage_key(role, sender)) is some(usage) and usage.date == date {
+    usage.writes
+  } else {
+    0
+  }
 }
 
-fn count_write(edit state: State, sender: Str, today: time.Date) {
-  writes = if state.usage.get(sender) is some(usage) and usage.date == today {
+fn count_write(edit state: State, key: Str, today: time.Date) {
+  writes = if state.usage.get(key) is some(usage) and usage.date == today {
     usage.writes
   } else {
     0
   }
 
   if writes >= max_daily_writes { fail Rejection.quota }
-  state.usage.put(sender, Usage { date: today, writes: writes + 1 })
+  state.usage.put(key, Usage { date: today, writes: writes + 1 })
 }

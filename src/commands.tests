@@ -7,7 +7,7 @@ fn departure(second: Int) -> Command {
 test "a sender that has used up its quota waits for the next day, and the others carry on" {
   now = Moment.epoch() + 12h
   var state = State {}
-  state.usage.put("front", Usage { date: time.date(now), writes: 9_999 })
+  state.usage.put(usage_key(:tablet, "front"), Usage { date: time.date(now), writes: 9_999 })
   expect run(edit state, departure(1), :tablet, "front", now) == "OK\n"
   expect run(edit state, departure(1), :tablet, "front", now) == "OK duplicate\n"
   expect run(edit state, departure(2), :tablet, "front", now) fails :quota
@@ -19,7 +19,7 @@ test "a tablet that has used up its quota can't test guesses for free" {
   now = Moment.epoch() + 12h
   var state = State {}
   expect run(edit state, departure(1), :tablet, "front", now) == "OK\n"
-  state.usage.put("back", Usage { date: time.date(now), writes: 10_000 })
+  state.usage.put(usage_key(:tablet, "back"), Usage { date: time.date(now), writes: 10_000 })
   expect run(edit state, departure(each(1, 2)), :tablet, "back", now) fails :quota
 }
 
