@@ -31,4 +31,4 @@
 - Today's account runs up to the present. An account is never final, since a late event changes it.
 - A dated entry applies until one with a later date does, and replaces one with the same date.
 - An event more than five minutes ahead of the server's clock is refused. None is too old.
-- Each token's owner may make 10,000 writes in a UTC day, not counting those that get `OK duplicate`.
+- Each token's owner may make 10,000 writes in a UTC day, not counting those that get `OK duplicate`. Tokens with the same role and name have one owner.

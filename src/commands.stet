@@ -98,7 +98,13 @@ pub proof fn arrival_order_leaves_no_trace(
     == standing_after(one, event, before)
 }
 
-fn usage_key(_role: Role, sender: Str) -> Text { sender }
+// A tablet may have the same name as a coordinator.
+fn usage_key(role: Role, sender: Str) -> Text {
+  match role {
+    :coordinator => "coordinator {sender}"
+    :tablet => "tablet {sender}"
+  }
+}
 
 spec fn writes_on(state: State, date: time.Date, role: Role, sender: Str) -> Int {
   if state.usage.row(usage_key(role, sender)) is some(usage) and usage.date == date {
