@@ -4,46 +4,13 @@
 Forty connections send one tablet's whole daily quota at once, in a shuffled order. The server is
 then killed, and has to give the same account after a restart.
 """
-import os
 import random
-import socket
-import subprocess
 import time
-from concurrent.futures import ThreadPoolExecutor
-from contextlib import contextmanager
 
-PORT = int(os.environ["PORT"])
-TOKENS = {"coordinator": "coordinator-token-1234", "tablet": "front-door-token-1234"}
-DATE = "2025-01-07"
+from harness import DATE, at, running_server, save_all, send
+
 ROOMS = 40
 TRIPS = 100  # How often a child steps out of each room and back.
-
-
-@contextmanager
-def running_server():
-    settings = {f"{role.upper()}_TOKENS": f"{role}:{token}" for role, token in TOKENS.items()}
-    command = [os.environ["PROGRAM"], "--listen", f"127.0.0.1:{PORT}", "--zone", "Europe/London"]
-    with subprocess.Popen(command, env=os.environ | settings, stdout=subprocess.PIPE) as server:
-        try:
-            assert server.stdout.readline().startswith(b"listening")
-            yield server
-        finally:
-            server.kill()
-
-
-def send(role, lines):
-    """Sends lines on a new connection, and returns all that comes back after the sign-in."""
-    with socket.create_connection(("127.0.0.1", PORT), timeout=120) as connection:
-        request = [f"AUTH {role} {TOKENS[role]}", *lines, ""]
-        connection.sendall("\n".join(request).encode())
-        connection.shutdown(socket.SHUT_WR)
-        replies = connection.makefile().read().splitlines()
-    assert replies[0] == "OK", replies[0]
-    return replies[1:]
-
-
-def at(hour, seconds):
-    return f"{DATE}T{time.strftime('%H:%M:%S', time.gmtime(hour * 3600 + seconds))}Z"
 
 
 def setup_of(n):
@@ -79,10 +46,7 @@ random.Random(1).shuffle(events)
 with running_server():
     assert send("coordinator", setup) == ["OK"] * len(setup)
     began = time.monotonic()
-    with ThreadPoolExecutor(ROOMS) as pool:
-        for replies in pool.map(lambda n: send("tablet", events[n::ROOMS]), range(ROOMS)):
-            assert replies == ["OK"] * (len(events) // ROOMS), set(replies)
-
+    save_all("tablet", events)
     saved = time.monotonic()
     account = send("coordinator", [f"ACCOUNT {DATE}"])
     print(f"saving took {saved - began:.1f} s, and the account {time.monotonic() - saved:.1f} s")
