@@ -13,6 +13,7 @@ pub table Rejection | ends_connection: Bool | explanation: Str {
   no_ratios         | false                 | "no RATIOS apply on that day"
   future            | false                 | "that is still to come, by the server's clock"
   quota             | false                 | "this sender has written too much today, so send it again tomorrow"
+  too_big           | false                 | "that is too much to work out, so look for wrong events with EVENTS and WHO"
   down              | true                  | "the server can't do that now, so send it again later"
 }
 

@@ -1,6 +1,7 @@
 // Handles one connection. A write gets its reply only once it's on disk.
 import error
 import net
+import tasks
 import zone { Zone }
 import server/listener
 import server/rules
@@ -16,6 +17,9 @@ import ./rejection { Rejection }
 import ./state { State, database }
 
 const max_line_size = 1_024
+
+// An account can grow with the square of its events, so a faulty tablet could make one of any size.
+const query_limits: tasks.Limits = tasks.Limits { cpu: :total(60s), memory: 1 << 30 }
 
 pub const options: listener.Options = listener.Options {
   idle_timeout: 1h,  // A door can be quiet for a long time.
@@ -102,10 +106,17 @@ fn carry_out(caller: Caller, request: protocol.Request, local: Zone) -> Text {
     :command(command) => database.change(rules.no_caller(), (state, tx) => {
       commands.run(edit state, command, caller.role, caller.name, tx.now)
     })
-    :query(query) => {
-      now = Clock.now()
-      store.read_state(database.state(), state => queries.run(state, query, local, now))
-    }
+    :query(query) => answer(query, local)
+  }
+}
+
+fn answer(query: protocol.Query, local: Zone) -> Text {
+  (saved, now) = (database.state(), Clock.now())
+  tasks.isolated(limits: query_limits, () => {
+    store.read_state(saved, state => queries.run(state, query, local, now))
+  }) catch tasks.StopReport(stop) {
+    if stop.reason is :memory | :cpu and not stop.out_of_shared_memory { fail Rejection.too_big }
+    fail Rejection.down
   }
 }
 
