@@ -12,7 +12,10 @@ pub data Loan { helper: Helper, to: Name }
 pub data Cover {
   suggested: List<Helper>,  // They can all go together, along with those suggested for other rooms.
   is_complete: Bool,        // Whether the room would then have had all that it needed.
-  spare: List<Helper>,      // Everyone who would have helped, and could go if nobody else did.
+
+  // Everyone who would have helped, and could go if nobody else did. The rooms that lack numbers
+  // share one list, since anyone would help them.
+  spare: Frozen<List<Helper>>,
 }
 
 pub data Shortage { room: Room, cover: Cover }
@@ -29,8 +32,8 @@ pub fn shortages(all_rooms: [Room]) -> List<Shortage> {
   short = all_rooms.filter(room => room.is_short())
   if short.is_empty() { return [] }
 
-  spare = spare_adults(all_rooms)
-  loans = suggest(all_rooms, spare)
+  spare = Frozen.of(spare_adults(all_rooms))
+  loans = suggest(all_rooms, spare.value)
   found = short.map(room => Shortage { room, cover: cover_for(room, spare, loans) })
   proof nobody_is_sent_twice(found, all_rooms, loans)
   proof lenders_keep_enough(found, all_rooms, loans)
@@ -39,7 +42,7 @@ pub fn shortages(all_rooms: [Room]) -> List<Shortage> {
   found
 }
 
-fn cover_for(room: Room, spare: [Helper], loans: [Loan]) -> Cover {
+fn cover_for(room: Room, spare: Frozen<List<Helper>>, loans: [Loan]) -> Cover {
   claim result.suggested == sent_to(room.name, loans)
   claim result.is_complete == room.is_staffed_by(staff_after(room, loans))
   claim every helper: Helper {
@@ -52,7 +55,11 @@ fn cover_for(room: Room, spare: [Helper], loans: [Loan]) -> Cover {
   Cover {
     suggested,
     is_complete: not helped.is_short(),
-    spare: spare.filter(helper => room.is_helped_by(helper.adult)),
+    spare: if room.missing_adults() > 0 {
+      spare
+    } else {
+      Frozen.of(spare.filter(helper => room.is_helped_by(helper.adult)))
+    },
   }
 }
 
@@ -194,11 +201,18 @@ fn best_match(helpers: [Helper], short: [Room]) -> (Size, Size)? {
     }
 
     if not room.is_short() { continue }
-    who = try helpers.find_min_by(helper => -room.gaps_filled_by(helper.adult))
+    who = try best_helper(helpers, room)
     if room.is_helped_by(helpers[who].adult) { matches.push((who, where_to)) }
   }
 
   matches.min_by(((who, where_to)) => {
     (-short[where_to].gaps_filled_by(helpers[who].adult), short[where_to].missing_adults())
   })
+}
+
+// The first of the helpers who hold the most of what the room lacks.
+fn best_helper(helpers: [Helper], room: Room) -> Size? {
+  lacking = room.missing_qualifications()
+  helpers.find_where(helper => lacking.all(needed => helper.adult.holds.has(needed)))
+    else helpers.find_min_by(helper => -lacking.count(needed => helper.adult.holds.has(needed)))
 }
