@@ -53,3 +53,16 @@ test "an adult on a break isn't suggested" {
   expect account_of("ARRIVE @07:00 cy green\nBREAK @07:30 cy\nARRIVE @08:00 b1 blue")
     .contains("nobody could be spared")
 }
+
+test "a room that can lend just one adult lends the one whom nobody else could stand in for" {
+  account = account_of("""
+    ROOM 2027-01-01 red first-aid lead
+    ADULT 2027-01-01 cy lead
+    ARRIVE @08:00 b1 red
+    ARRIVE @08:00 k1 blue
+    ARRIVE @08:00 ann blue
+    ARRIVE @08:00 cy blue
+    ARRIVE @08:00 bea green
+    """)
+  expect account.contains("      cover: bea from green, cy from blue\n")
+}
