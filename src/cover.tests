@@ -66,3 +66,18 @@ test "a room that can lend just one adult lends the one whom nobody else could s
     """)
   expect account.contains("      cover: bea from green, cy from blue\n")
 }
+
+test "one room's cover isn't completed by taking away another's" {
+  account = account_of("""
+    ROOM 2027-01-01 blue first-aid
+    ARRIVE @08:00 b1 red
+    ARRIVE @08:00 b2 red
+    ARRIVE @08:00 b3 red
+    ARRIVE @08:00 b4 blue
+    ARRIVE @08:00 b5 blue
+    ARRIVE @08:00 k1 blue
+    ARRIVE @08:00 ann green
+    ARRIVE @08:00 bea green
+    """)
+  expect account.lines().count(line => line.contains("partial cover: ")) == 2
+}

@@ -1,0 +1,126 @@
+// Judges the cover for one moment by trying every way of moving the adults. It shares no code with
+// the search.
+import random { Rng }
+import ./cover
+import ./names { Name }
+import ./rooms { Adult, Room }
+
+const qualifications: List<Name> = ["first-aid", "lead", "medic"]
+
+// A set of qualifications has a bit for each. A room that needs no adult has no children.
+data Need { adults: Size, qualifications: Int }
+data Person { holds: Int, room: Size }
+data Centre { needs: List<Need>, people: List<Person> }
+
+fn Centre.draw(edit rng: Rng) -> Centre {
+  needs = List.filled_by(3 + rng.below(3), _ => {
+    adults = rng.below(3)
+    Need { adults, qualifications: if adults == 0 { 0 } else { rng.below(8) & rng.below(8) } }
+  })
+
+  // The first room has nobody, which leaves more to spare in the others.
+  people = List.filled_by(4 + rng.below(5), _ => {
+    Person { holds: rng.below(8), room: 1 + rng.below(needs.size - 1) }
+  })
+
+  Centre { needs, people }
+}
+
+fn name_of(number: Int) -> Name { Name.of("{number}") else panic("that is a name") }
+
+fn number_of(name: Name) -> Int { name.to_int() else panic("everything is numbered") }
+
+fn spell_out(bits: Int) -> List<Name> {
+  qualifications.filter(name => ((bits >> (qualifications.find(name) else 0)) & 1) == 1)
+}
+
+fn Centre.rooms(self) -> List<Room> {
+  var all_rooms = List.filled_by(@needs.size, i => Room {
+    name: name_of(i),
+    children: @needs[i].adults,
+    adults: [],
+    adults_needed: @needs[i].adults,
+    qualifications_needed: spell_out(@needs[i].qualifications),
+  })
+
+  for i, person in @people {
+    all_rooms[person.room].adults.push(Adult { name: name_of(i), holds: spell_out(person.holds) })
+  }
+
+  all_rooms
+}
+
+// How many adults a room lacks, and which qualifications.
+fn Centre.lack_in(self, room: Int) -> (Int, Int) {
+  var adults: Int = @needs[room].adults, missing = @needs[room].qualifications
+  for person in @people {
+    if person.room != room { continue }
+    adults -= 1
+    missing &= ~person.holds
+  }
+
+  (max(adults, 0), missing)
+}
+
+fn Centre.lacks_at_most(self, room: Int, allowed: (Int, Int)) -> Bool {
+  (adults, missing) = @lack_in(room)
+  adults <= allowed.0 and (missing & ~allowed.1) == 0
+}
+
+// Whether the people from `next` on can each stay, or go from a lender to another room, so that no
+// room lacks more than it's allowed to.
+fn Centre.can_reach(edit self, allowed: [(Int, Int)], lenders: [Size], next: Size = 0) -> Bool {
+  if not lenders.all(room => @lacks_at_most(room, allowed[room])) { return false }
+  if next == @people.size {
+    return @numbers().all(room => @lacks_at_most(room, allowed[room]))
+  }
+
+  home = @people[next].room
+  for room in @numbers() {
+    if room != home and (lenders.has(room) or not lenders.has(home)) { continue }
+    @people[next].room = room
+    is_possible = @can_reach(allowed, lenders, next + 1)
+    @people[next].room = home
+    if is_possible { return true }
+  }
+
+  false
+}
+
+fn Centre.numbers(self) -> List<Size> { List.filled_by(@needs.size, i => Size(i)) }
+
+test "a room goes without full cover only if another room would have to lose by it" (seed: Int) {
+  var rng = random.new(seed)
+  for _ in 0..50 {
+    var centre = Centre.draw(edit rng)
+    var helped = copy centre
+    for shortage in cover.shortages(centre.rooms()) {
+      for helper in shortage.cover.suggested {
+        helped.people[number_of(helper.adult.name)].room = number_of(shortage.room.name)
+      }
+    }
+
+    lenders = centre.numbers().filter(room => centre.lack_in(room) == (0, 0))
+    left = centre.numbers().map(room => helped.lack_in(room))
+    for room in centre.numbers() {
+      var allowed = copy left
+      allowed[room] = (0, 0)
+      expect centre.can_reach(allowed, lenders) == (left[room] == (0, 0))
+    }
+  }
+}
+
+test "each suggested adult makes up something that those before them didn't" (seed: Int) {
+  var rng = random.new(seed)
+  for _ in 0..50 {
+    var centre = Centre.draw(edit rng)
+    for shortage in cover.shortages(centre.rooms()) {
+      room = number_of(shortage.room.name)
+      for helper in shortage.cover.suggested {
+        before = centre.lack_in(room)
+        centre.people[number_of(helper.adult.name)].room = room
+        expect centre.lack_in(room) != before
+      }
+    }
+  }
+}
