@@ -26,6 +26,7 @@
 - A child's age is in whole months on the day of the account.
 - A room with no children is never short, and can lend all of its adults.
 - Cover never comes from a room that's short itself, or from an adult on a break, and is never a swap.
+- If there aren't enough spare adults, missing qualifications are supplied first, and then the room that's nearest to having enough adults. One room's cover is never completed at another's cost.
 - Stretches are exact, and are shown to the second. A minute on the clock counts as short if any part of it was.
 - A day runs between midnights in `--zone`. On a day when the clocks change, its times are shown with their offsets.
 - Today's account runs up to the present. An account is never final, since a late event changes it.

@@ -124,7 +124,8 @@ The proofs take the store library on trust, and don't show that a request never 
 - Both are tested on random days, whose whole account is compared line for line with a slow model's. The days have fractions of a second, voids, birthdays, changed and forgotten entries, and clock changes in several zones, and some are still going on. `WHO` and `EVENTS` are compared too, and some days go through the real server and a power failure.
 - That the whole text is the same in any arrival order, down to the choice among spare adults, is tested on those days.
 - Other tests cover tokens, `SETUP`, sending the replies, callers who act at once, and that a confirmed event survives crashes and disk faults.
+- Random small centres are compared with every way of moving their adults. That tests that each suggested adult makes up something more, and that a room only goes without full cover if another room would have to lose by it.
 
-The search for cover is greedy. If rooms compete for overlapping qualifications, it can give a `partial cover` or none, where some other choice among the spare adults would have been enough.
+The search for full cover does a fixed amount of work for each moment, and is skipped if the rooms need more than 64 different qualifications. So where many rooms are short at once, it can still give a `partial cover` or none when another choice would have been enough.
 
-In test/busy_day.py, the account of 40 rooms and 10,000 events takes about a second.
+The account of 40 rooms and 10,000 events takes about a second (test/busy_day.py), or about five if half of the rooms are short all day (test/short_staffed_day.py). The limit on a read's memory is tested in test/flooded_day.py.

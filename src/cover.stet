@@ -1,6 +1,7 @@
 // Who could have been spared, at one moment, for the rooms that were short.
 part cover_rules, proofs/cover
 
+import ./cover_search
 import ./names { Name }
 import ./rooms { Adult, Room }
 
@@ -33,7 +34,11 @@ pub fn shortages(all_rooms: [Room]) -> List<Shortage> {
   if short.is_empty() { return [] }
 
   spare = Frozen.of(spare_adults(all_rooms))
-  loans = suggest(all_rooms, spare.value)
+  var loans = suggest(all_rooms, spare.value, [])
+  if cover_search.improve(all_rooms, loans) is some(plan) {
+    loans = suggest(all_rooms, spare.value, plan)
+  }
+
   found = short.map(room => Shortage { room, cover: cover_for(room, spare, loans) })
   proof nobody_is_sent_twice(found, all_rooms, loans)
   proof lenders_keep_enough(found, all_rooms, loans)
@@ -83,9 +88,9 @@ fn spare_adults(all_rooms: [Room]) -> List<Helper> {
   spare
 }
 
-// Shares the spare adults among all the short rooms, the most useful loan first. It never takes a
-// loan back, so it may miss a cover that needs one exact combination of qualifications.
-fn suggest(all_rooms: [Room], spare: [Helper]) -> List<Loan> {
+// Shares the spare adults among all the short rooms. It makes the loans in `plan`, and then the
+// most useful one each time. It never takes a loan back, so without a plan it may miss a cover.
+fn suggest(all_rooms: [Room], spare: [Helper], plan: [Loan]) -> List<Loan> {
   proved require rooms.are_separate(all_rooms)
   proved require every helper: Helper { spare.has(helper) == is_spare(helper, all_rooms) }
 
@@ -106,7 +111,7 @@ fn suggest(all_rooms: [Room], spare: [Helper]) -> List<Loan> {
 
   // Those whose qualifications are in demand are kept for last.
   untried.sort_by_int(helper => demand_for(helper, all_rooms))
-  while best_match(untried, short) is some((who, where_to)) {
+  while next_match(plan.get(loans.size), untried, short) is some((who, where_to)) {
     invariant every room in all_rooms { can_afford(room, loans) }
     invariant loans.all_distinct(loan => loan.helper.adult.name)
     invariant every loan in loans { is_useful(loan, all_rooms) }
@@ -171,9 +176,9 @@ fn demand_for(helper: Helper, all_rooms: [Room]) -> Int {
   })
 }
 
-// Returns the positions of a helper and a room. It prefers to supply the most qualifications, and
-// then to help the room that's nearest to having enough adults.
-fn best_match(helpers: [Helper], short: [Room]) -> (Size, Size)? {
+// Returns the positions of a helper and a room. If no loan is planned, it prefers to supply the
+// most qualifications, and then to help the room that's nearest to having enough adults.
+fn next_match(planned: Loan?, helpers: [Helper], short: [Room]) -> (Size, Size)? {
   claim if result is some((who, where_to)) {
     who < helpers.size
       and where_to < short.size
@@ -184,6 +189,13 @@ fn best_match(helpers: [Helper], short: [Room]) -> (Size, Size)? {
     every room in short {
       every helper in helpers { not room.would_gain_from(helper.adult, room.adults) }
     }
+  }
+
+  if planned is some(loan)
+      and helpers.find(loan.helper) is some(who)
+      and short.find_where(room => room.name == loan.to) is some(where_to)
+      and short[where_to].is_helped_by(helpers[who].adult) {
+    return (who, where_to)
   }
 
   var matches = List<(Size, Size)>()
@@ -212,6 +224,15 @@ fn best_match(helpers: [Helper], short: [Room]) -> (Size, Size)? {
 
 // The first of the helpers who hold the most of what the room lacks.
 fn best_helper(helpers: [Helper], room: Room) -> Size? {
+  claim (result is none) == helpers.is_empty()
+  claim if result is some(who) {
+    who < helpers.size and every other in helpers {
+      if room.would_gain_from(other.adult, room.adults) {
+        room.would_gain_from(helpers[who].adult, room.adults)
+      }
+    }
+  }
+
   lacking = room.missing_qualifications()
   helpers.find_where(helper => lacking.all(needed => helper.adult.holds.has(needed)))
     else helpers.find_min_by(helper => -lacking.count(needed => helper.adult.holds.has(needed)))

@@ -124,3 +124,16 @@ test "each suggested adult makes up something that those before them didn't" (se
     }
   }
 }
+
+// Each lender can spare one of its two, and each short room needs one of each kind. Ruling out a
+// cover for the last room would mean trying every order of the lenders.
+test "the search gives up on a cover that it can't rule out" {
+  var centre = Centre { needs: [], people: [] }
+  for room in 0..20 {
+    centre.needs.push(Need { adults: 1, qualifications: 0 })
+    centre.people += [Person { holds: 1, room }, Person { holds: 2, room }]
+  }
+
+  centre.needs += List.filled(11, Need { adults: 1, qualifications: 3 })
+  expect cover.shortages(centre.rooms()).count(shortage => shortage.cover.is_complete) == 10
+}

@@ -1,5 +1,5 @@
 #!/usr/bin/env python3
-"""The costliest honest day at a large centre has to fit within the limits on a read.
+"""A costly but honest day at a large centre has to fit within the limits on a read.
 
 Of its 40 rooms, half have no adult all day, and the others have adults to spare. Its 10,000 events
 keep changing both what is lacking and who could go.
