@@ -113,6 +113,17 @@ test "whatever fails, a confirmed event is kept, and sending it again leaves one
   })
 }
 
+test "whatever fails, an event that two connections send at once is kept if either is told OK" {
+  with_server(() => {
+    replies = simulate(() => tasks.map_index(2, i => send("door-{i}", arrival)))
+    power_loss()
+    start([])
+    if replies.any(reply => reply.starts_with("OK")) {
+      expect ask("EVENTS 2027-01-07") == "OK 1\n{arrival}"
+    }
+  })
+}
+
 test "nothing is done for a caller without the right token" {
   with_server(() => {
     for first in [arrival, "AUTH tablet wrong", "AUTH coordinator front-door-token-1234"] {

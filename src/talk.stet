@@ -102,6 +102,11 @@ fn carry_out(caller: Caller, request: protocol.Request, local: Zone) -> Text {
     any saved_state.Database<State>.change<Text>(_, _, _) returned reply { reply == result }
   }
 
+  // That reply is the command's own, so nothing is confirmed without having been run.
+  claim if succeeds and request is :command(_) {
+    any commands.run(_, _, _, _, _) returned reply { reply == result }
+  }
+
   match request {
     :command(command) => database.change(rules.no_caller(), (state, tx) => {
       commands.run(edit state, command, caller.role, caller.name, tx.now)
