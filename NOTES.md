@@ -6,6 +6,11 @@
 - **What about an adult who was never signed out?** Here they count until midnight and no longer, so that a forgotten tap can't hide the next day's shortages. Night staff have to tap in again at midnight.
 - **Does every adult in a room need its qualifications?** Here, one holder of each is enough, and every adult counts toward the ratio.
 - **May a tablet be told that another door has already sent an event?** Here, no, since it could then test guesses at where a child was (rule 7). It gets a plain `OK`, which counts toward its quota.
+- **Should a tablet send an event again after `ERR future`?** Here, yes, since the server's clock may be the wrong one. But if it's the tablet's, the event is then accepted with its wrong time. The alternative is to hold it for the coordinator.
+- **Must a reply's timing be private too?** Here, no. An event that another door has sent is saved a few microseconds sooner. Each wrong guess is logged as an event. The alternative is to delay every reply to a fixed time.
+- **Should a tablet be able to report people and rooms that aren't entered?** Here, yes, so that no child is missed. A faulty one can then make accounts `too_big`, on that day and later ones, until its events are voided.
+- **Should a room with no adult at all get cover first?** Here, it has no priority, so it can go without while a room that lacks less is covered.
+- **Can two children have one name, even in different years?** Here, no. A second `CHILD` replaces the date of birth, for past accounts too.
 - **How long are the records kept?** Here, forever.
 
 ## Rules that must always hold

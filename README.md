@@ -9,7 +9,7 @@ A TCP server that collects a childcare centre's sign-ins from its door tablets, 
     export TABLET_TOKENS=front:replace-this-token-2,back:replace-this-token-3
     tmp/main --listen 127.0.0.1:7000 --zone Europe/London
 
-Give each tablet a long random token of its own. The data goes in the folder that `DATA` names, or `./data`. Connections aren't encrypted, so use a private network or a TLS tunnel.
+Give each tablet a long random token of its own. The data goes in the folder that `DATA` names, or `./data`. The server makes no backups (`stet doc BACKUPS`). Time zones are built in, so if a country changes its clocks, rebuild with a newer toolchain. Connections aren't encrypted, so use a private network or a TLS tunnel.
 
 ## An example
 Any client that sends lines will do. With bash, in a second terminal:
@@ -109,12 +109,12 @@ A write gets `OK` once it's on disk. A repeated event gets `OK duplicate`, but a
 **Writes,** for every request:
 - No write removes or alters a saved event, or brings a void one back. That's also checked at each write.
 - An event is added or voided when a request asks for that, and not otherwise. Which events are saved, and which are void, doesn't depend on the order of the accepted requests, or on repeats.
-- A write only gets an `OK` to send once the store has said that it's saved.
-- A tablet's event is accepted unless it's more than five minutes ahead, the tablet's quota is used up, or the store fails.
+- A write only gets an `OK` to send once its command has run, and the store has said that the change is saved.
+- A tablet's event is accepted unless it's more than five minutes ahead, the tablet's quota is used up, or the store fails. No other sender can use up anyone's quota.
 
 **Access,** given the role that a caller signed in with:
 - Only the coordinator's requests void an event, change an entry or run a query.
-- Unless the store fails, a tablet's reply depends only on the clock and on what was sent under its own name. So it shows nothing of other doors' events or of the entries. How long a reply takes isn't covered.
+- Unless the store fails, a tablet's reply depends only on the clock and on what tablets sent under its own name. So it shows nothing of other doors' events or of the entries. How long a reply takes isn't covered.
 
 The proofs take the store library on trust, and don't show that a request never panics.
 
@@ -123,7 +123,7 @@ The proofs take the store library on trust, and don't show that a request never 
 - **After it:** the words, times and counts of minutes that the coordinator reads, the `check` lines, and that a room which was never short is listed.
 - Both are tested on random days, whose whole account is compared line for line with a slow model's. The days have fractions of a second, voids, birthdays, changed and forgotten entries, and clock changes in several zones, and some are still going on. `WHO` and `EVENTS` are compared too, and some days go through the real server and a power failure.
 - That the whole text is the same in any arrival order, down to the choice among spare adults, is tested on those days.
-- Other tests cover tokens, `SETUP`, sending the replies, callers who act at once, and that a confirmed event survives crashes and disk faults.
+- Other tests cover tokens, that a command is given the store's own data and clock, `SETUP`, sending the replies, callers who act at once, and that a confirmed event survives crashes and disk faults.
 - Random small centres are compared with every way of moving their adults. That tests that each suggested adult makes up something more, and that a room only goes without full cover if another room would have to lose by it.
 
 The search for full cover does a fixed amount of work for each moment, and is skipped if the rooms need more than 64 different qualifications. So where many rooms are short at once, it can still give a `partial cover` or none when another choice would have been enough.
