@@ -1,4 +1,5 @@
-import ./helpers { account_of }
+import ./helpers { account_of, enter, hour_in, send }
+import ./state { State }
 
 // The account's lines about cover, when these people are in these rooms from 08:00.
 fn cover_when(red: Str, blue: Str, green: Str) -> List<Text> {
@@ -80,4 +81,138 @@ test "one room's cover isn't completed by taking away another's" {
     ARRIVE @08:00 bea green
     """)
   expect account.lines().count(line => line.contains("partial cover: ")) == 2
+}
+
+// ## Unattended rooms
+
+// The requests that fill a room for an hour. The room and each adult is a name and then any
+// qualifications.
+fn room_with(room: Str, children: Int, adults: [Str], born: Str = "2026-05-14") -> Text {
+  name = room.cut(' ').0
+  var lines = "ROOM 2027-01-07 {room}\n"
+  for n in 0..children {
+    lines.add("CHILD {name}-{n} {born}\n{hour_in(name, "{name}-{n}")}")
+  }
+
+  for adult in adults {
+    lines.add("ADULT 2027-01-07 {adult}\n{hour_in(name, adult.cut(' ').0)}")
+  }
+
+  lines
+}
+
+// Each room's heading in the account, with its suggestion if it has one.
+fn outcome_of(filled_rooms: [Text]) -> List<Text> {
+  var state = State {}, found = List<Text>()
+  enter(edit state, "RATIOS 2027-01-07 strictest 0:3 24:5 36:8\n{filled_rooms.join("")}")
+  for line in send(edit state, "ACCOUNT 2027-01-07").lines()[2..] {
+    if not line.starts_with(" ") { found.push(line) }
+    if line.strip_prefix("      ") is some(words) and not words.starts_with("could spare") {
+      found[found.size - 1].add("; {words}")
+    }
+  }
+
+  found
+}
+
+test "an unattended room gets an adult before another gets its second" {
+  expect outcome_of([
+    room_with("babies", 6, []),
+    room_with("red", 4, ["ann"]),
+    room_with("office", 0, ["cy"]),
+  ])
+    == [
+      "babies: short in 60 minutes; partial cover: cy from office",
+      "office: never short",
+      "red: short in 60 minutes; no cover left after the other short rooms",
+    ]
+}
+
+test "an unattended room gets an adult before another gets a qualification" {
+  expect outcome_of([
+    room_with("babies", 1, []),
+    room_with("red first-aid", 1, ["ann"]),
+    room_with("office", 0, ["bea first-aid"]),
+  ])
+    == [
+      "babies: short in 60 minutes; cover: bea from office",
+      "office: never short",
+      "red: short in 60 minutes; no cover left after the other short rooms",
+    ]
+}
+
+test "an unattended room leaves a qualified adult for the room that needs one" {
+  expect outcome_of([
+    room_with("babies", 1, []),
+    room_with("red first-aid", 1, ["ann"]),
+    room_with("office", 0, ["bea first-aid", "cy"]),
+  ])
+    == [
+      "babies: short in 60 minutes; cover: cy from office",
+      "office: never short",
+      "red: short in 60 minutes; cover: bea from office",
+    ]
+}
+
+test "two unattended rooms share two adults" {
+  expect outcome_of([
+    room_with("babies", 4, []),
+    room_with("red", 5, []),
+    room_with("office", 0, ["bea", "cy"]),
+  ])
+    == [
+      "babies: short in 60 minutes; partial cover: bea from office",
+      "office: never short",
+      "red: short in 60 minutes; partial cover: cy from office",
+    ]
+}
+
+test "unattended rooms come in order of adults needed, then of children, and then of name" {
+  (helped, left) = ("partial cover: cy from office", "no cover left after the other short rooms")
+  (in_red, born, for_babies, for_red) = each(
+    (5, "2023-03-01", helped, left),
+    (5, "2026-05-14", left, helped),
+    (4, "2026-05-14", helped, left),
+  )
+  expect outcome_of([
+    room_with("babies", 4, []),
+    room_with("red", in_red, [], born),
+    room_with("office", 0, ["cy"]),
+  ])
+    == [
+      "babies: short in 60 minutes; {for_babies}",
+      "office: never short",
+      "red: short in 60 minutes; {for_red}",
+    ]
+}
+
+test "a room keeps its best qualified adult if that lets it lend to two unattended rooms" {
+  expect outcome_of([
+    room_with("babies first-aid lead", 1, []),
+    room_with("red", 1, []),
+    room_with("blue first-aid lead", 1, ["ann first-aid lead", "bea first-aid", "cy lead"]),
+  ])
+    == [
+      "babies: short in 60 minutes; partial cover: bea from blue",
+      "blue: never short",
+      "red: short in 60 minutes; cover: cy from blue",
+    ]
+}
+
+test "no room is left short for the sake of an unattended one" {
+  expect outcome_of([room_with("babies", 6, []), room_with("red", 4, ["ann", "cy"])])
+    == ["babies: short in 60 minutes; nobody could be spared", "red: never short"]
+}
+
+test "an adult still supplies the most qualifications if an unattended room can have another" {
+  expect outcome_of([
+    room_with("babies first-aid", 1, []),
+    room_with("red first-aid lead", 1, ["ann"]),
+    room_with("office", 0, ["bea first-aid lead", "cy"]),
+  ])
+    == [
+      "babies: short in 60 minutes; partial cover: cy from office",
+      "office: never short",
+      "red: short in 60 minutes; cover: bea from office",
+    ]
 }

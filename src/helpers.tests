@@ -34,6 +34,11 @@ fn spell_out(word: Str) -> Text {
   if clock.size == 5 { "2027-01-07T{clock}:00Z" } else { "2027-01-07T{clock}Z" }
 }
 
+// The events of someone who is in a room from 09:00 to 10:00 UTC on 2027-01-07.
+pub fn hour_in(room: Str, person: Str) -> Text {
+  "ARRIVE 2027-01-07T09:00:00Z {person} {room}\nLEAVE 2027-01-07T10:00:00Z {person}\n"
+}
+
 // A centre where one adult may have two babies (b1 to b5) or four older children (k1 to k5).
 pub fn centre() -> State {
   var state = State {}
