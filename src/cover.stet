@@ -29,6 +29,7 @@ pub fn shortages(all_rooms: [Room]) -> List<Shortage> {
   claim leaves_no_lender_short(result, all_rooms)
   claim says_which_covers_are_enough(result)
   claim leaves_no_help_unused(result, all_rooms)
+  claim puts_unattended_rooms_first(result)
 
   short = all_rooms.filter(room => room.is_short())
   if short.is_empty() { return [] }

@@ -8,14 +8,15 @@ import ./rooms { Adult, Room }
 const qualifications: List<Name> = ["first-aid", "lead", "medic"]
 
 // A set of qualifications has a bit for each. A room that needs no adult has no children.
-data Need { adults: Size, qualifications: Int }
+data Need { adults: Size, children: Size, qualifications: Int }
 data Person { holds: Int, room: Size }
 data Centre { needs: List<Need>, people: List<Person> }
 
 fn Centre.draw(edit rng: Rng) -> Centre {
   needs = List.filled_by(3 + rng.below(3), _ => {
     adults = rng.below(3)
-    Need { adults, qualifications: if adults == 0 { 0 } else { rng.below(8) & rng.below(8) } }
+    if adults == 0 { return Need { adults, children: 0, qualifications: 0 } }
+    Need { adults, children: adults + rng.below(3), qualifications: rng.below(8) & rng.below(8) }
   })
 
   // The first room has nobody, which leaves more to spare in the others.
@@ -24,6 +25,17 @@ fn Centre.draw(edit rng: Rng) -> Centre {
   })
 
   Centre { needs, people }
+}
+
+// More rooms have nobody, and how many adults one room can lend depends on which of them go.
+fn Centre.draw_stretched(edit rng: Rng) -> Centre {
+  var centre = Centre.draw(edit rng)
+  centre.needs[1] = Need { adults: 1, children: 1, qualifications: 7 }
+  for edit person in centre.people {
+    if person.room > 2 { person.room = 1 }
+  }
+
+  centre
 }
 
 fn name_of(number: Int) -> Name { Name.of("{number}") else panic("that is a name") }
@@ -37,7 +49,7 @@ fn spell_out(bits: Int) -> List<Name> {
 fn Centre.rooms(self) -> List<Room> {
   var all_rooms = List.filled_by(@needs.size, i => Room {
     name: name_of(i),
-    children: @needs[i].adults,
+    children: @needs[i].children,
     adults: [],
     adults_needed: @needs[i].adults,
     qualifications_needed: spell_out(@needs[i].qualifications),
@@ -89,18 +101,51 @@ fn Centre.can_reach(edit self, allowed: [(Int, Int)], lenders: [Size], next: Siz
 
 fn Centre.numbers(self) -> List<Size> { List.filled_by(@needs.size, i => Size(i)) }
 
-test "a room goes without full cover only if another room would have to lose by it" (seed: Int) {
-  var rng = random.new(seed)
-  for _ in 0..50 {
-    var centre = Centre.draw(edit rng)
-    var helped = copy centre
-    for shortage in cover.shortages(centre.rooms()) {
-      for helper in shortage.cover.suggested {
-        helped.people[number_of(helper.adult.name)].room = number_of(shortage.room.name)
-      }
-    }
+fn Centre.lenders(self) -> List<Size> { @numbers().filter(room => @lack_in(room) == (0, 0)) }
 
-    lenders = centre.numbers().filter(room => centre.lack_in(room) == (0, 0))
+// The rooms that have children and no adult, in the order in which they should get one.
+fn Centre.unattended(self) -> List<Size> {
+  @numbers()
+    .filter(room => @needs[room].children > 0 and @people.all(person => person.room != room))
+    .sorted_by(room => -@needs[room].children)
+    .sorted_by(room => -@needs[room].adults)
+}
+
+fn Centre.with_cover(self) -> Centre {
+  var helped = copy self
+  for shortage in cover.shortages(@rooms()) {
+    for helper in shortage.cover.suggested {
+      helped.people[number_of(helper.adult.name)].room = number_of(shortage.room.name)
+    }
+  }
+
+  helped
+}
+
+fn sample_centres(seed: Int) -> List<Centre> {
+  var rng = random.new(seed)
+  List.filled_by(100, i => {
+    if i < 50 { Centre.draw(edit rng) } else { Centre.draw_stretched(edit rng) }
+  })
+}
+
+test "as many unattended rooms get an adult as can, in their order" (seed: Int) {
+  var centres = sample_centres(seed)
+  for edit centre in centres {
+    (before, after) = (centre.unattended(), centre.with_cover().unattended())
+    lenders = centre.lenders()
+    var allowed = centre.numbers().map(room => centre.lack_in(room))
+    for room in before {
+      allowed[room].0 -= 1
+      expect centre.can_reach(allowed, lenders) == not after.has(room)
+    }
+  }
+}
+
+test "a room goes without full cover only if another room would have to lose by it" (seed: Int) {
+  var centres = sample_centres(seed)
+  for edit centre in centres {
+    (helped, lenders) = (centre.with_cover(), centre.lenders())
     left = centre.numbers().map(room => helped.lack_in(room))
     for room in centre.numbers() {
       var allowed = copy left
@@ -111,9 +156,8 @@ test "a room goes without full cover only if another room would have to lose by 
 }
 
 test "each suggested adult makes up something that those before them didn't" (seed: Int) {
-  var rng = random.new(seed)
-  for _ in 0..50 {
-    var centre = Centre.draw(edit rng)
+  var centres = sample_centres(seed)
+  for edit centre in centres {
     for shortage in cover.shortages(centre.rooms()) {
       room = number_of(shortage.room.name)
       for helper in shortage.cover.suggested {
@@ -130,10 +174,10 @@ test "each suggested adult makes up something that those before them didn't" (se
 test "the search gives up on a cover that it can't rule out" {
   var centre = Centre { needs: [], people: [] }
   for room in 0..20 {
-    centre.needs.push(Need { adults: 1, qualifications: 0 })
+    centre.needs.push(Need { adults: 1, children: 1, qualifications: 0 })
     centre.people += [Person { holds: 1, room }, Person { holds: 2, room }]
   }
 
-  centre.needs += List.filled(11, Need { adults: 1, qualifications: 3 })
+  centre.needs += List.filled(11, Need { adults: 1, children: 1, qualifications: 3 })
   expect cover.shortages(centre.rooms()).count(shortage => shortage.cover.is_complete) == 10
 }

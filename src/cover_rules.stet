@@ -9,6 +9,7 @@ pub spec fn are_right(found: [Shortage], all_rooms: [Room]) -> Bool {
     and leaves_no_lender_short(found, all_rooms)
     and says_which_covers_are_enough(found)
     and leaves_no_help_unused(found, all_rooms)
+    and puts_unattended_rooms_first(found)
 }
 
 // Every room that's short is listed, just once, and no other room is.
@@ -77,6 +78,27 @@ pub spec fn leaves_no_help_unused(found: [Shortage], all_rooms: [Room]) -> Bool 
       }
     }
   }
+}
+
+// While a room's children are left with no adult, the only rooms that are sent anyone had no adult
+// either and come ahead of it, and they get just one each.
+pub spec fn puts_unattended_rooms_first(found: [Shortage]) -> Bool {
+  every left in found {
+    every helped in found {
+      if left.room.children > 0
+          and left.staff_with_cover().is_empty()
+          and not helped.cover.suggested.is_empty() {
+        helped.cover.suggested.size == 1 and is_attended_before(helped.room, left.room)
+      }
+    }
+  }
+}
+
+pub spec fn is_attended_before(room: Room, other: Room) -> Bool {
+  if room.children == 0 or not room.adults.is_empty() { return false }
+  if room.adults_needed != other.adults_needed { return room.adults_needed > other.adults_needed }
+  if room.children != other.children { return room.children > other.children }
+  room.name < other.name
 }
 
 pub spec fn Shortage.sends_for(self, adult: Name) -> Bool {

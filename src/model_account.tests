@@ -29,6 +29,7 @@ pub fn expect_account(expected: Model, lines: [Text]) {
     })
 
     expect_fair_suggestions(expected, simultaneous)
+    expect_unattended_rooms_first(expected, simultaneous)
     slots += simultaneous
   }
 
@@ -92,6 +93,15 @@ fn expect_fair_suggestions(expected: Model, slots: [Slot]) {
         "partial cover"
       }
   }
+}
+
+// The slots are in order of name.
+fn expect_unattended_rooms_first(expected: Model, slots: [Slot]) {
+  queue = slots
+    .filter(slot => not slot.group.children.is_empty() and slot.group.adults.is_empty())
+    .sorted_by(slot => (-expected.adults_needed(slot.group), -slot.group.children.size))
+  sent = slots.sum(slot => slot.loans().size)
+  expect queue.first_items(sent).all(slot => not slot.loans().is_empty())
 }
 
 const choices = "      could spare any one of: "

@@ -9,7 +9,7 @@ pub data Room {
   adults: List<Adult>,
   adults_needed: Size,
   qualifications_needed: List<Name>,
-}
+} where (children == 0) == (adults_needed == 0)
 
 // What it means for a room to have enough staff, if these are its adults.
 pub spec fn Room.is_staffed_by(self, staff: [Adult]) -> Bool {
