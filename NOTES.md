@@ -9,7 +9,6 @@
 - **Should a tablet send an event again after `ERR future`?** Here, yes, since the server's clock may be the wrong one. But if it's the tablet's, the event is then accepted with its wrong time. The alternative is to hold it for the coordinator.
 - **Must a reply's timing be private too?** Here, no. An event that another door has sent is saved a few microseconds sooner. Each wrong guess is logged as an event. The alternative is to delay every reply to a fixed time.
 - **Should a tablet be able to report people and rooms that aren't entered?** Here, yes, so that no child is missed. A faulty one can then make accounts `too_big`, on that day and later ones, until its events are voided.
-- **Should a room with no adult at all get cover first?** Here, it has no priority, so it can go without while a room that lacks less is covered.
 - **Can two children have one name, even in different years?** Here, no. A second `CHILD` replaces the date of birth, for past accounts too.
 - **How long are the records kept?** Here, forever.
 
@@ -31,7 +30,7 @@
 - A child's age is in whole months on the day of the account.
 - A room with no children is never short, and can lend all of its adults.
 - Cover never comes from a room that's short itself, or from an adult on a break, and is never a swap.
-- If there aren't enough spare adults, missing qualifications are supplied first, and then the room that's nearest to having enough adults. One room's cover is never completed at another's cost.
+- Among the choices that put unattended rooms first, as README.md describes, missing qualifications are supplied first, and then the room that's nearest to having enough adults. One room's cover is never completed at another's cost.
 - Stretches are exact, and are shown to the second. A minute on the clock counts as short if any part of it was.
 - A day runs between midnights in `--zone`. On a day when the clocks change, its times are shown with their offsets.
 - Today's account runs up to the present. An account is never final, since a late event changes it.

@@ -59,6 +59,8 @@ check: cy was never signed out
 
 All the `cover` lines for one time can be followed together, across rooms. Where there was a choice, a line `could spare any one of` names every adult who could have gone if nobody else did, and would have made up at least part of the lack. Here cy would have met the ratio, but has no first aid. A `check` line marks where the account rests on a guess.
 
+A room is *unattended* while it has children and no adult counts in it. Cover first gives one adult each to as many unattended rooms as it can. That comes before a qualification or a second adult for any room, even if fewer rooms end up fully covered. If they can't all have one, those that need more adults come first, then those with more children, and then the first by name.
+
 ## The protocol
 A request is a line of words, of up to 1,024 bytes. The first has to be `AUTH tablet TOKEN` or `AUTH coordinator TOKEN`. A time is in RFC 3339 with its offset, and a date is `YYYY-MM-DD`. A name is 1 to 64 ASCII letters, digits, dots, dashes or underscores, and its case is ignored.
 

@@ -1,6 +1,7 @@
 // Who could have been spared, at one moment, for the rooms that were short.
 part cover_rules, proofs/cover
 
+import ./cover_draft
 import ./cover_search
 import ./names { Name }
 import ./rooms { Adult, Room }
@@ -35,10 +36,12 @@ pub fn shortages(all_rooms: [Room]) -> List<Shortage> {
   if short.is_empty() { return [] }
 
   spare = Frozen.of(spare_adults(all_rooms))
-  var loans = suggest(all_rooms, spare.value, [])
-  if cover_search.improve(all_rooms, loans) is some(plan) {
-    loans = suggest(all_rooms, spare.value, plan)
-  }
+
+  // Those whose qualifications are in demand are kept for last.
+  var in_order = copy spare.value
+  in_order.sort_by_int(helper => demand_for(helper, all_rooms))
+  draft = cover_draft.propose(all_rooms, in_order)
+  loans = suggest(all_rooms, in_order, cover_search.improve(all_rooms, draft) else draft)
 
   found = short.map(room => Shortage { room, cover: cover_for(room, spare, loans) })
   proof nobody_is_sent_twice(found, all_rooms, loans)
@@ -109,9 +112,6 @@ fn suggest(all_rooms: [Room], spare: [Helper], plan: [Loan]) -> List<Loan> {
   var loans = List<Loan>(), untried = copy spare
   var short = all_rooms.filter(room => room.is_short())
   spec at_first = short
-
-  // Those whose qualifications are in demand are kept for last.
-  untried.sort_by_int(helper => demand_for(helper, all_rooms))
   while next_match(plan.get(loans.size), untried, short) is some((who, where_to)) {
     invariant every room in all_rooms { can_afford(room, loans) }
     invariant loans.all_distinct(loan => loan.helper.adult.name)
@@ -177,8 +177,7 @@ fn demand_for(helper: Helper, all_rooms: [Room]) -> Int {
   })
 }
 
-// Returns the positions of a helper and a room. If no loan is planned, it prefers to supply the
-// most qualifications, and then to help the room that's nearest to having enough adults.
+// Returns the positions of a helper and a room. If no loan is planned, it takes the most useful.
 fn next_match(planned: Loan?, helpers: [Helper], short: [Room]) -> (Size, Size)? {
   claim if result is some((who, where_to)) {
     who < helpers.size
@@ -218,13 +217,17 @@ fn next_match(planned: Loan?, helpers: [Helper], short: [Room]) -> (Size, Size)?
     if room.is_helped_by(helpers[who].adult) { matches.push((who, where_to)) }
   }
 
-  matches.min_by(((who, where_to)) => {
-    (-short[where_to].gaps_filled_by(helpers[who].adult), short[where_to].missing_adults())
-  })
+  matches.min_by(((who, where_to)) => rank(helpers[who], short[where_to]))
+}
+
+// The most useful loan has the least rank. It supplies the most qualifications, and then helps the
+// room that's nearest to having enough adults.
+pub fn rank(helper: Helper, room: Room) -> (Int, Size) {
+  (-room.gaps_filled_by(helper.adult), room.missing_adults())
 }
 
 // The first of the helpers who hold the most of what the room lacks.
-fn best_helper(helpers: [Helper], room: Room) -> Size? {
+pub fn best_helper(helpers: [Helper], room: Room) -> Size? {
   claim (result is none) == helpers.is_empty()
   claim if result is some(who) {
     who < helpers.size and every other in helpers {

@@ -169,8 +169,9 @@ test "each suggested adult makes up something that those before them didn't" (se
   }
 }
 
-// Each lender can spare one of its two, and each short room needs one of each kind. Ruling out a
-// cover for the last room would mean trying every order of the lenders.
+// Each lender can spare one of its two, and each short room needs one of each kind. Ruling out one
+// more cover would mean trying every order of the lenders. If the short rooms have nobody, the last
+// two share a pair.
 test "the search gives up on a cover that it can't rule out" {
   var centre = Centre { needs: [], people: [] }
   for room in 0..20 {
@@ -179,5 +180,11 @@ test "the search gives up on a cover that it can't rule out" {
   }
 
   centre.needs += List.filled(11, Need { adults: 1, children: 1, qualifications: 3 })
-  expect cover.shortages(centre.rooms()).count(shortage => shortage.cover.is_complete) == 10
+  (are_attended, complete) = each((true, 10), (false, 9))
+  if are_attended {
+    centre.people += List.filled_by(11, i => Person { holds: 0, room: 20 + i })
+  }
+
+  expect cover.shortages(centre.rooms()).count(shortage => shortage.cover.is_complete) == complete
+  expect centre.with_cover().unattended().is_empty()
 }

@@ -1,12 +1,12 @@
-// Looks for loans that fully cover more rooms than the greedy choice did. It only proposes them,
-// and cover.stet checks each one.
+// Looks for the fewest adults that a room has to keep, and for loans that fully cover more rooms
+// than the draft did. It only proposes them, and cover.stet checks each loan.
 import ./cover { Helper, Loan }
 import ./names { Name }
 import ./rooms { Room }
 
-// The search can take exponential time, so it stops once it has looked at this many rooms and
+// Each search can take exponential time, so it stops once it has looked at this many rooms and
 // adults. That's a count and not a time, so the same events still give the same answer.
-const max_work = 100_000
+pub const max_work = 100_000
 
 // A set of qualifications, with a bit for each one that any room needs.
 type Skills = u64
@@ -62,6 +62,49 @@ pub fn improve(all_rooms: [Room], loans: [Loan]) -> List<Loan>? {
       to: all_rooms[move.to].name,
     }
   })
+}
+
+// Some adults who hold all the qualifications that their room needs, which isn't short. Unless it
+// runs out of work, keeping any others instead wouldn't let the room lend more.
+pub fn holders_to_keep(room: Room, edit work_left: Int) -> List<Name> {
+  if room.children == 0 { return [] }
+  needed = room.qualifications_needed
+  var kept = List<Size>()
+  for name in needed {
+    if kept.any(at => room.adults[at].holds.has(name)) { continue }
+    kept.push(room.adults.find_where(adult => adult.holds.has(name)) else panic("it isn't short"))
+  }
+
+  if kept.size > room.adults_needed and needed.size <= 64 {
+    staff = room.adults.map(adult => skills_of(adult.holds, needed))
+    needs = skills_of(needed, needed)
+    while kept.size > room.adults_needed {
+      kept = find_holders(staff, needs, kept.size - 1, edit work_left) else break
+    }
+  }
+
+  kept.map(at => room.adults[at].name)
+}
+
+// The positions of at most `count` of the staff, who hold all of `needs` between them.
+// allow(may-not-terminate): each level meets at least one of the needs.
+fn find_holders(staff: [Skills], needs: Skills, count: Int, edit work_left: Int) -> List<Size>? {
+  if needs == 0 { return [] }
+  if count == 0 or work_left <= 0 { return none }
+  work_left -= staff.size
+
+  var tried = List<Skills>()
+  for at, holds in staff {
+    is_no_better = tried.any(other => (holds & needs & ~other) == 0)
+    if (holds & first_of(needs)) == 0 or is_no_better { continue }
+    if find_holders(staff, needs & ~holds, count - 1, edit work_left) is some(others) {
+      return others + [at]
+    }
+
+    tried.push(holds)
+  }
+
+  none
 }
 
 fn skills_of(names: [Name], needed: [Name]) -> Skills {

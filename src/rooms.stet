@@ -46,6 +46,11 @@ pub fn Room.is_short(self) -> Bool {
   @adults.size < @adults_needed or @qualifications_needed.any(needed => @lacks(needed))
 }
 
+pub fn Room.is_unattended(self) -> Bool { @children > 0 and @adults.is_empty() }
+
+// Unattended rooms get their first adult in this order.
+pub fn Room.place_in_queue(self) -> (Int, Int, Str) { (-@adults_needed, -@children, @name) }
+
 pub fn Room.copes_without(self, gone: [Name]) -> Bool {
   claim result == @is_staffed_by(@adults.filter(adult => not gone.has(adult.name)))
 
