@@ -20,6 +20,7 @@
 5. Every minute in which a room was short is in the account, and no other.
 6. An event that a tablet was told is saved is never lost or altered. It's only voided if the coordinator asks, and then for good.
 7. Only the coordinator changes the rules or reads where the children were.
+8. While the suggestions leave any room's children with no adult, they send nobody to a room that has one, and never two adults to one room.
 
 ## Other rules
 - A person's latest event decides where they are, so a `MOVE` also ends a break, and counts without an `ARRIVE`.

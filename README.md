@@ -105,6 +105,7 @@ A write gets `OK` once it's on disk. A repeated event gets `OK duplicate`, but a
 **Its cover,** at each of those moments (src/cover_rules.stet):
 - The spare adults are just those who would help, and whose own room could do without them. Each really is in the room that's named.
 - Only spare adults are suggested, and nobody twice. With all the suggestions followed at once, no room that lends an adult is short. The search checks each loan before it makes it.
+- While the suggestions leave a room unattended, they send adults only to unattended rooms that come ahead of it, and one to each. That holds at the search's limit too.
 - A cover is marked complete if, and only if, its room then has enough.
 - Once they're followed, nobody else could be spared who would help a room that's still short.
 
@@ -126,8 +127,8 @@ The proofs take the store library on trust, and don't show that a request never 
 - Both are tested on random days, whose whole account is compared line for line with a slow model's. The days have fractions of a second, voids, birthdays, changed and forgotten entries, and clock changes in several zones, and some are still going on. `WHO` and `EVENTS` are compared too, and some days go through the real server and a power failure.
 - That the whole text is the same in any arrival order, down to the choice among spare adults, is tested on those days.
 - Other tests cover tokens, that a command is given the store's own data and clock, `SETUP`, sending the replies, callers who act at once, and that a confirmed event survives crashes and disk faults.
-- Random small centres are compared with every way of moving their adults. That tests that each suggested adult makes up something more, and that a room only goes without full cover if another room would have to lose by it.
+- Random small centres are compared with every way of moving their adults. That tests that as many unattended rooms get an adult as can, that each suggested adult makes up something more, and that a room only goes without full cover if another room would have to lose by it.
 
-The search for full cover does a fixed amount of work for each moment, and is skipped if the rooms need more than 64 different qualifications. So where many rooms are short at once, it can still give a `partial cover` or none when another choice would have been enough.
+The search for full cover does a fixed amount of work for each moment, and is skipped if the rooms need more than 64 different qualifications. So where many rooms are short at once, it can still give a `partial cover` or none when another choice would have been enough. The search for the adults whom a room has to keep has the same limit on work, and skips a room that needs more than 64. So a room that needs many qualifications can lend to fewer unattended rooms than it might have.
 
 The account of 40 rooms and 10,000 events takes about a second (test/busy_day.py), or about five if half of the rooms are short all day (test/short_staffed_day.py). The limit on a read's memory is tested in test/flooded_day.py.

@@ -48,6 +48,7 @@ pub fn shortages(all_rooms: [Room]) -> List<Shortage> {
   proof lenders_keep_enough(found, all_rooms, loans)
   proof short_rooms_lend_nobody(found, all_rooms, loans)
   proof no_help_is_left(found, all_rooms, loans)
+  proof the_unattended_come_first(found, all_rooms, loans)
   found
 }
 
@@ -93,8 +94,9 @@ fn spare_adults(all_rooms: [Room]) -> List<Helper> {
 }
 
 // Shares the spare adults among all the short rooms. It makes the loans in `plan`, and then the
-// most useful one each time. It never takes a loan back, so without a plan it may miss a cover.
-fn suggest(all_rooms: [Room], spare: [Helper], plan: [Loan]) -> List<Loan> {
+// most useful one each time. But it serves the unattended rooms first, in their order, even if a
+// search that ran out of work has left them out of the plan.
+fn suggest(all_rooms: [Room], spare: [Helper], take plan: List<Loan>) -> List<Loan> {
   proved require rooms.are_separate(all_rooms)
   proved require every helper: Helper { spare.has(helper) == is_spare(helper, all_rooms) }
 
@@ -108,11 +110,12 @@ fn suggest(all_rooms: [Room], spare: [Helper], plan: [Loan]) -> List<Loan> {
 
   claim every loan in result { is_useful(loan, all_rooms) }
   claim is_exhaustive(result, all_rooms)
+  claim follows_the_queue(result, all_rooms.filter(room => room.is_short()))
 
   var loans = List<Loan>(), untried = copy spare
   var short = all_rooms.filter(room => room.is_short())
   spec at_first = short
-  while next_match(plan.get(loans.size), untried, short) is some((who, where_to)) {
+  while next_match(plan, untried, short) is some((who, where_to)) {
     invariant every room in all_rooms { can_afford(room, loans) }
     invariant loans.all_distinct(loan => loan.helper.adult.name)
     invariant every loan in loans { is_useful(loan, all_rooms) }
@@ -120,8 +123,10 @@ fn suggest(all_rooms: [Room], spare: [Helper], plan: [Loan]) -> List<Loan> {
     invariant every helper in spare { untried.has(helper) or is_tied_up(helper, all_rooms, loans) }
     invariant short.size == at_first.size
       and every i in 0..short.size { has_received(short[i], at_first[i], loans) }
+    invariant follows_the_queue(loans, at_first)
 
     loan = Loan { helper: untried.remove(who), to: short[where_to].name }
+    if plan.find_where(it => it.helper == loan.helper) is some(at) { _ = plan.remove(at) }
     if can_add(all_rooms, loans, loan) {
       prove every room in all_rooms { can_afford(room, loans + [loan]) } by {
         other_rooms_lose_nobody(room.name, loans, loan)
@@ -178,7 +183,7 @@ fn demand_for(helper: Helper, all_rooms: [Room]) -> Int {
 }
 
 // Returns the positions of a helper and a room. If no loan is planned, it takes the most useful.
-fn next_match(planned: Loan?, helpers: [Helper], short: [Room]) -> (Size, Size)? {
+fn next_match(plan: [Loan], helpers: [Helper], short: [Room]) -> (Size, Size)? {
   claim if result is some((who, where_to)) {
     who < helpers.size
       and where_to < short.size
@@ -191,12 +196,17 @@ fn next_match(planned: Loan?, helpers: [Helper], short: [Room]) -> (Size, Size)?
     }
   }
 
-  if planned is some(loan)
+  claim if result is some((_, where_to)) { is_next_in_queue(short[where_to], short) }
+
+  waiting = first_unattended(short)
+  if plan.first_where(loan => waiting is not some(at) or loan.to == short[at].name) is some(loan)
       and helpers.find(loan.helper) is some(who)
-      and short.find_where(room => room.name == loan.to) is some(where_to)
+      and (waiting else short.find_where(room => room.name == loan.to)) is some(where_to)
       and short[where_to].is_helped_by(helpers[who].adult) {
     return (who, where_to)
   }
+
+  if waiting is some(where_to) { return (try best_helper(helpers, short[where_to]), where_to) }
 
   var matches = List<(Size, Size)>()
   for where_to, room in short {
@@ -218,6 +228,16 @@ fn next_match(planned: Loan?, helpers: [Helper], short: [Room]) -> (Size, Size)?
   }
 
   matches.min_by(((who, where_to)) => rank(helpers[who], short[where_to]))
+}
+
+fn first_unattended(short: [Room]) -> Size? {
+  claim (result is none) == short.all(room => not room.is_unattended())
+  claim if result is some(at) {
+    at < short.size and short[at].is_unattended() and is_next_in_queue(short[at], short)
+  }
+
+  at = try short.find_min_by(room => (not room.is_unattended(), room.place_in_queue()))
+  if short[at].is_unattended() { at } else { none }
 }
 
 // The most useful loan has the least rank. It supplies the most qualifications, and then helps the

@@ -216,3 +216,20 @@ test "an adult still supplies the most qualifications if an unattended room can 
       "red: short in 60 minutes; cover: bea from office",
     ]
 }
+
+// Without a search, blue seems able to lend just one adult, so the draft sends the second to red.
+test "unattended rooms still come first when there are too many qualifications to search" {
+  many = List.filled_by(64, n => "q{n}").join(" ")
+  expect outcome_of([
+    room_with("babies", 1, []),
+    room_with("blue lead {many}", 1, ["bea lead", "cy {many}", "dee lead {many}"]),
+    room_with("green", 1, []),
+    room_with("red lead", 1, ["ann"]),
+  ])
+    == [
+      "babies: short in 60 minutes; cover: cy from blue",
+      "blue: never short",
+      "green: short in 60 minutes; cover: bea from blue",
+      "red: short in 60 minutes; no cover left after the other short rooms",
+    ]
+}

@@ -51,6 +51,27 @@ spec fn is_exhaustive(loans: [Loan], all_rooms: [Room]) -> Bool {
   }
 }
 
+spec fn follows_the_queue(loans: [Loan], short: [Room]) -> Bool {
+  every left in short {
+    every helped in short {
+      if left.children > 0
+          and staff_after(left, loans).is_empty()
+          and staff_after(helped, loans).size > helped.adults.size {
+        staff_after(helped, loans).size == 1 and is_attended_before(helped, left)
+      }
+    }
+  }
+}
+
+// No room is unattended, or this is the first of those that are.
+spec fn is_next_in_queue(room: Room, short: [Room]) -> Bool {
+  every other in short {
+    if other.is_unattended() {
+      room.is_unattended() and (other.name == room.name or is_attended_before(room, other))
+    }
+  }
+}
+
 spec fn has_received(now: Room, before: Room, loans: [Loan]) -> Bool {
   now.adults == staff_after(before, loans) and now == Room { ..before, adults: now.adults }
 }
@@ -220,6 +241,15 @@ proof fn no_help_is_left(found: [Shortage], all_rooms: [Room], loans: [Loan]) {
   } by {
     could_still_go(found, all_rooms, loans, room, adult)
   }
+}
+
+proof fn the_unattended_come_first(found: [Shortage], all_rooms: [Room], loans: [Loan]) {
+  require come_from(found, all_rooms, loans)
+  require follows_the_queue(loans, all_rooms.filter(room => room.is_short()))
+
+  claim puts_unattended_rooms_first(found)
+
+  just_the_short_rooms_are_listed(found, all_rooms)
 }
 
 proof fn could_still_go(
