@@ -36,10 +36,7 @@ pub fn shortages(all_rooms: [Room]) -> List<Shortage> {
   if short.is_empty() { return [] }
 
   spare = Frozen.of(spare_adults(all_rooms))
-
-  // Those whose qualifications are in demand are kept for last.
-  var in_order = copy spare.value
-  in_order.sort_by_int(helper => demand_for(helper, all_rooms))
+  in_order = in_order_of_demand(spare.value, all_rooms)
   draft = cover_draft.propose(all_rooms, in_order)
   loans = suggest(all_rooms, in_order, cover_search.improve(all_rooms, draft) else draft)
 
@@ -174,12 +171,24 @@ fn lent_by(room: Name, loans: [Loan]) -> List<Name> {
   loans.filter(loan => loan.helper.from == room).map(loan => loan.helper.adult.name)
 }
 
-// How many needs a helper's qualifications meet, in their own room and in those that lack them.
-fn demand_for(helper: Helper, all_rooms: [Room]) -> Int {
-  all_rooms.sum(room => {
-    if room.name != helper.from { return room.gaps_filled_by(helper.adult) }
-    room.qualifications_needed.count(needed => helper.adult.holds.has(needed))
+// Keeps for last those whose qualifications meet the most needs, in their own room and in the rooms
+// that lack them.
+fn in_order_of_demand(take helpers: List<Helper>, all_rooms: [Room]) -> List<Helper> {
+  claim every helper: Helper { result.has(helper) == (old helpers).has(helper) }
+
+  var rooms_lacking = Map<Name, Int>()
+  for room in all_rooms {
+    for needed in room.missing_qualifications() { rooms_lacking.increment(needed) }
+  }
+
+  helpers.sort_by_int(helper => {
+    own = all_rooms.first_where(room => room.name == helper.from) else panic("helpers have rooms")
+    helper.adult.holds.sum(held => {
+      Int(own.qualifications_needed.has(held)) + (rooms_lacking.get(held) else 0)
+    })
   })
+
+  helpers
 }
 
 // Returns the positions of a helper and a room. If no loan is planned, it takes the most useful.

@@ -57,7 +57,7 @@ fn Draft.try_offer(edit self, offer: Offer, edit supply: Supply) -> Loan? {
   who = @untried.find_where(it => it.adult.name == offer.adult) else panic("offers are up to date")
   edit room = @short[offer.to]
   is_promised = @promised.has(room.name)
-  @unreserved.retain(helper => helper.adult.name != offer.adult)
+  if @unreserved.find(@untried[who]) is some(at) { _ = @unreserved.remove(at) }
   if not supply.lend(@untried[who], @promised.size - Int(is_promised)) {
     if is_promised { _ = @untried.remove(who) }
     return none

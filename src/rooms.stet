@@ -54,7 +54,11 @@ pub fn Room.place_in_queue(self) -> (Int, Int, Str) { (-@adults_needed, -@childr
 pub fn Room.copes_without(self, gone: [Name]) -> Bool {
   claim result == @is_staffed_by(@adults.filter(adult => not gone.has(adult.name)))
 
-  not Room { ..self, adults: @adults.filter(adult => not gone.has(adult.name)) }.is_short()
+  // This runs for every loan at every moment, so it doesn't copy the room.
+  @adults.count(adult => not gone.has(adult.name)) >= @adults_needed
+    and (@children == 0 or @qualifications_needed.all(needed => {
+      @adults.any(adult => adult.holds.has(needed) and not gone.has(adult.name))
+    }))
 }
 
 pub fn Room.is_helped_by(self, adult: Adult) -> Bool {
