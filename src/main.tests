@@ -5,6 +5,7 @@ import tasks
 import server/scenarios {
   checkpoint, close, power_loss, send_sigterm, set_disk_fault, start, write_bytes,
 }
+import ./helpers { hour_in }
 import ./model { Model }
 import ./model_account
 import ./sample_days { SampleDay }
@@ -192,6 +193,49 @@ test "a late event corrects an account, under rules that were entered before a r
     start([])
     expect send("back", "ARRIVE 2027-01-07T08:10:00Z ann red") == "OK"
     expect ask("ACCOUNT 2027-01-07").contains("SHORT 09:00-09:10 (10 minutes)")
+  })
+}
+
+test "a child's name isn't reused, even after a restart, until the child is forgotten" {
+  with_server(() => {
+    var lines = "RATIOS 2027-01-07 strictest 0:3 24:5 36:8\nROOM 2027-01-07 red\n"
+    for child in ["kit", "lou", "max", "oliver"] {
+      lines.add("CHILD {child} 2023-03-01\n{hour_in("red", child)}")
+    }
+
+    lines.add("{hour_in("red", "ann")}ADULT 2027-01-07 ann")
+    expect ask(lines) == "OK\n".repeat(17).trim_end()
+    reads = "SETUP 2027-01-07\nACCOUNT 2027-01-07"
+    before = ask(reads)
+    expect before.contains("\nchild oliver 2023-03-01\n") and before.ends_with("\nred: never short")
+
+    if each(false, true) {
+      power_loss()
+      start([])
+    }
+
+    advice =
+      "a child has that name, so use another, or FORGET the name first if its entry was wrong"
+    expect ask("CHILD Oliver 2026-05-14\n{reads}\nCHILD oliver 2023-03-01")
+      == "ERR name_taken {advice}\n{before}\nOK"
+
+    expect ask("FORGET oliver\nCHILD oliver 2026-05-14") == "OK\nOK"
+    corrected = ask("ACCOUNT 2027-01-07")
+    expect corrected.contains("\nred: short in 60 minutes\n")
+    expect corrected.contains(" 4 children with ann; lacks 1 adult\n")
+  })
+}
+
+test "of two children who are given one name at once, the one that's confirmed keeps it" {
+  with_server(() => {
+    births = ["2023-03-01", "2026-05-14"]
+    replies = simulate(only: [], () => {
+      tasks.map(births, born => send_as(coordinator, born, "CHILD oliver {born}"))
+    })
+
+    first = replies.find("OK") else panic("neither was entered")
+    expect replies[1 - first].starts_with("ERR name_taken ")
+    expect ask("SETUP 2027-01-07") == "OK 1\nchild oliver {births[first]}"
   })
 }
 
