@@ -2,6 +2,7 @@
 import time
 import ./event_log { Standing }
 import ./events { Event }
+import ./names { Name }
 import ./protocol { Command, Role }
 import ./rejection { Rejection }
 import ./state { State, Usage }
@@ -56,6 +57,13 @@ pub fn run(edit state: State, command: Command, role: Role, sender: Str, now: Mo
 
   // Only an entry changes the ratios, the rooms or the people.
   claim command is :enter(_) or identical(state.register, (old state).register)
+
+  // A child keeps their date of birth until a request asks to forget that child.
+  claim every child: Name {
+    if (old state).register.birth_of(child) is some(born) and command != :enter(:forget(child)) {
+      state.register.birth_of(child) == born
+    }
+  }
 
   var reply = "OK\n"
   match command {

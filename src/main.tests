@@ -245,7 +245,11 @@ test "a sample day that's read back from the disk gives the model's account" (se
   day.now = day.calendar.end + 48h  // The server's clock is later than any sample day.
   with_server(() => {
     replies = ask(day.steps.map(step => step.line()).join("\n"))
-    expect replies.lines().count(reply => reply.starts_with("OK")) == day.steps.size
+    expect replies.lines().size == day.steps.size
+    for i, reply in replies.lines() {
+      is_refused = model.reuses_a_name(day.steps[i], day.steps[..i])
+      expect reply.starts_with(if is_refused { "ERR name_taken " } else { "OK" })
+    }
 
     power_loss()
     start(["--listen=127.0.0.1:8090", "--zone={day.calendar.zone}"])

@@ -18,7 +18,8 @@ pub data Model {
 pub fn Model.of(day: SampleDay) -> Model {
   var model = Model { calendar: day.calendar, until: min(day.now, day.calendar.end) }
   var remembered = List<sample_days.Step>()
-  for step in day.steps {
+  for i, step in day.steps {
+    if reuses_a_name(step, day.steps[..i]) { continue }
     if step is :forget(person) {
       remembered.retain(
         entry => not (entry is :adult(_, name, _) | :child(name, _) and name == person)
@@ -42,6 +43,14 @@ pub fn Model.of(day: SampleDay) -> Model {
   }
 
   model
+}
+
+// Whether a step gives a child another date of birth than the first since they were last forgotten.
+pub fn reuses_a_name(step: sample_days.Step, earlier: [sample_days.Step]) -> Bool {
+  :child(name, born) = step else return false
+  since = earlier.find_last_where(other => other == :forget(name)) else 0
+  earlier[since..].first_where(other => other is :child(who, _) and who == name) is some(first)
+    and first != :child(name, born)
 }
 
 fn date_of(step: sample_days.Step) -> Date? {

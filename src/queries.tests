@@ -13,7 +13,13 @@ fn state_after(steps: [Step], now: Moment) -> State {
   var state = State {}
   for i, step in steps {
     :command(command) = protocol.parse(step.line()) else panic("a step is a command")
-    if step is not :tap(tap) {
+    if model.reuses_a_name(step, steps[..i]) {
+      reply = commands.run(edit state, command, :coordinator, "maria", now) catch reason {
+        reason.reply()
+      }
+
+      expect reply.starts_with("ERR name_taken ")
+    } else if step is not :tap(tap) {
       expect commands.run(edit state, command, :coordinator, "maria", now).starts_with("OK")
     } else if tap.at > now + 5m {
       expect commands.run(edit state, command, :tablet, "door-{i % 2}", now) fails :future

@@ -43,6 +43,16 @@ pub Register is store.Tables
 
 pub fn Register.new() -> Register { Register {} }
 
+pub spec fn Register.birth_of(self, child: Name) -> Date? { @children.row(child)?.born }
+
+// Whether each child who was entered, and still is, has the same date of birth.
+pub fn Register.keeps_births_of(self, before: Register) -> Bool {
+  @children.all_changes(
+    before.children,
+    (_, was, child) => was is none or child is none or child == was,
+  )
+}
+
 pub fn Register.enter(edit self, entry: Entry) {
   match entry {
     :ratios(from, ratios) => @ratios.put(from, ratios)

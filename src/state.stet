@@ -30,6 +30,12 @@ pub State is saved_state.Stored {
     kept_keys =
       tx.keeps_rule("an event is saved under its own key", after.log.has_filed_properly(before.log))
     proved require kept_keys
+
+    kept_births = tx.keeps_rule(
+      "a date of birth is never replaced",
+      after.register.keeps_births_of(before.register),
+    )
+    proved require kept_births
   }
 }
 
