@@ -9,7 +9,6 @@
 - **Should a tablet send an event again after `ERR future`?** Here, yes, since the server's clock may be the wrong one. But if it's the tablet's, the event is then accepted with its wrong time. The alternative is to hold it for the coordinator.
 - **Must a reply's timing be private too?** Here, no. An event that another door has sent is saved a few microseconds sooner. Each wrong guess is logged as an event. The alternative is to delay every reply to a fixed time.
 - **Should a tablet be able to report people and rooms that aren't entered?** Here, yes, so that no child is missed. A faulty one can then make accounts `too_big`, on that day and later ones, until its events are voided.
-- **Can two children have one name, even in different years?** Here, no. A second `CHILD` replaces the date of birth, for past accounts too.
 - **How long are the records kept?** Here, forever.
 
 ## Rules that must always hold
@@ -21,6 +20,7 @@
 6. An event that a tablet was told is saved is never lost or altered. It's only voided if the coordinator asks, and then for good.
 7. Only the coordinator changes the rules or reads where the children were.
 8. While the suggestions leave any room's children with no adult, they send nobody to a room that has one, and never two adults to one room.
+9. A child's date of birth never changes unless the coordinator has first asked to forget that child.
 
 ## Other rules
 - A person's latest event decides where they are, so a `MOVE` also ends a break, and counts without an `ARRIVE`.

@@ -85,6 +85,8 @@ A request is a line of words, of up to 1,024 bytes. The first has to be `AUTH ta
 | `EVENTS date` | The day's events |
 | `SETUP date` | The ratios, rooms and people that apply on that day |
 
+A child's name isn't reused, even after they've left. `CHILD` for a name that's already a child's gets `OK` if the date of birth is the same. Otherwise it gets `ERR name_taken` and changes nothing, so give a second Oliver a name such as `oliver-b`. To correct a wrong date, send `FORGET` and then `CHILD`. That corrects past days too.
+
 The rule for mixed ages is one of these:
 - `strictest`: the strictest ratio of any child in the room, normally the youngest's, applies to all.
 - `majority`: the ratio that the most children have applies to all. In a tie, the stricter does.
@@ -112,6 +114,7 @@ A write gets `OK` once it's on disk. A repeated event gets `OK duplicate`, but a
 **Writes,** for every request:
 - No write removes or alters a saved event, or brings a void one back. That's also checked at each write.
 - An event is added or voided when a request asks for that, and not otherwise. Which events are saved, and which are void, doesn't depend on the order of the accepted requests, or on repeats.
+- A child's date of birth stays as it is until a request asks to forget that child, and an entry with another date is refused.
 - A write only gets an `OK` to send once its command has run, and the store has said that the change is saved.
 - A tablet's event is accepted unless it's more than five minutes ahead, the tablet's quota is used up, or the store fails. No other sender can use up anyone's quota.
 

@@ -54,6 +54,23 @@ pub fn Register.keeps_births_of(self, before: Register) -> Bool {
 }
 
 pub fn Register.enter(edit self, entry: Entry) {
+  // A child's entry is accepted unless the name is an adult's, or has another date of birth.
+  claim if entry is :child(name, born) {
+    if (old @adults).count_under(name) > 0 {
+      fails :name_taken
+    } else if (old self).birth_of(name) is some(known) and known != born {
+      fails :child_exists
+    } else {
+      succeeds and @birth_of(name) == born
+    }
+  }
+
+  claim every child: Name {
+    if (old self).birth_of(child) is some(born) {
+      @birth_of(child) == if entry == :forget(child) { none } else { born }
+    }
+  }
+
   match entry {
     :ratios(from, ratios) => @ratios.put(from, ratios)
     :room(from, name, needs) => @rooms.put((name, from), Qualifications { names: needs })
@@ -63,6 +80,7 @@ pub fn Register.enter(edit self, entry: Entry) {
     }
     :child(name, born) => {
       if @adults.count_under(name) > 0 { fail Rejection.name_taken }
+      if @children.get(name) is some(child) and child.born != born { fail Rejection.child_exists }
       @children.put(name, Child { born })
     }
     :forget(person) => {

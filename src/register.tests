@@ -42,3 +42,12 @@ test "ratios have to give every age one ratio" {
   )
   expect send(edit state, "RATIOS 2027-01-01 {bad}") fails :bad_ratios
 }
+
+test "the store's rule lets a child be added or forgotten, but not given another date at one go" {
+  before = centre()
+  var state = copy before
+  enter(edit state, "CHILD oliver 2023-03-01\nFORGET b1")
+  expect state.register.keeps_births_of(before.register)
+  enter(edit state, "CHILD b1 2023-03-01")
+  expect not state.register.keeps_births_of(before.register)
+}

@@ -1,4 +1,4 @@
-// Why a request was rejected. The client gets "ERR", the case's name and its explanation.
+// Why a request was rejected. The client gets "ERR", a word and the explanation.
 pub table Rejection | ends_connection: Bool | explanation: Str {
   unauthorized      | true                  | "begin with AUTH tablet TOKEN or AUTH coordinator TOKEN"
   forbidden         | false                 | "only the coordinator may do that"
@@ -10,6 +10,7 @@ pub table Rejection | ends_connection: Bool | explanation: Str {
   bad_date          | false                 | "write a date as 2027-01-07"
   bad_ratios        | false                 | "give a rule, then MONTHS:CHILDREN (1 to 40) from 0 months"
   name_taken        | false                 | "a child and an adult can't share a name"
+  child_exists      | false                 | "a child has that name, so use another, or FORGET the name first if its entry was wrong"
   no_ratios         | false                 | "no RATIOS apply on that day"
   future            | false                 | "that is still to come, by the server's clock"
   quota             | false                 | "this sender has written too much today, so send it again tomorrow"
@@ -17,4 +18,8 @@ pub table Rejection | ends_connection: Bool | explanation: Str {
   down              | true                  | "the server can't do that now, so send it again later"
 }
 
-pub fn Rejection.reply(self) -> Text { "ERR {@name} {@explanation}\n" }
+pub fn Rejection.reply(self) -> Text {
+  // A client gets one word for a name that's taken, whoever has it.
+  word = if self is :child_exists { Rejection.name_taken.name } else { @name }
+  "ERR {word} {@explanation}\n"
+}
