@@ -1,15 +1,7 @@
 # Notes
 
 ## Open questions
-- **Which rule for mixed ages is hers?** The spec doesn't say, so she chooses one of three.
-- **Does a child who was never signed out count on the next day too?** Here, yes, until someone sends the missing departure.
-- **What about an adult who was never signed out?** Here they count until midnight and no longer, so that a forgotten tap can't hide the next day's shortages. Night staff have to tap in again at midnight.
-- **Does every adult in a room need its qualifications?** Here, one holder of each is enough, and every adult counts toward the ratio.
-- **May a tablet be told that another door has already sent an event?** Here, no, since it could then test guesses at where a child was (rule 7). It gets a plain `OK`, which counts toward its quota.
-- **Should a tablet send an event again after `ERR future`?** Here, yes, since the server's clock may be the wrong one. But if it's the tablet's, the event is then accepted with its wrong time. The alternative is to hold it for the coordinator.
-- **Must a reply's timing be private too?** Here, no. An event that another door has sent is saved a few microseconds sooner. Each wrong guess is logged as an event. The alternative is to delay every reply to a fixed time.
-- **Should a tablet be able to report people and rooms that aren't entered?** Here, yes, so that no child is missed. A faulty one can then make accounts `too_big`, on that day and later ones, until its events are voided.
-- **How long are the records kept?** Here, forever.
+None.
 
 ## Rules that must always hold
 1. An adult never counts in two rooms at once.
@@ -23,6 +15,10 @@
 9. A child's date of birth never changes unless the coordinator has first asked to forget that child.
 
 ## Other rules
+- The coordinator chooses among the three rules for mixed ages.
+- One holder of each of a room's qualifications is enough, and every adult counts toward the ratio.
+- A child who isn't signed out carries over to later days, until someone sends the missing departure.
+- An adult who isn't signed out counts until midnight, so night staff have to tap in again then.
 - A person's latest event decides where they are, so a `MOVE` also ends a break, and counts without an `ARRIVE`.
 - If a person's events at one instant disagree, a child counts in each room that's named, and an adult in none, until their next event.
 - A child's `BREAK` is ignored.
@@ -37,4 +33,9 @@
 - Today's account runs up to the present. An account is never final, since a late event changes it.
 - A dated entry applies until one with a later date does, and replaces one with the same date.
 - An event more than five minutes ahead of the server's clock is refused. None is too old.
+- A tablet sends an event again after `ERR future`. Its times are otherwise taken on trust.
+- A tablet may report people and rooms that aren't entered. A faulty one can then make accounts `too_big`, on that day and later ones, until its events are voided.
+- A tablet isn't told what another door sent. For such an event it gets a plain `OK`, which counts toward its quota.
+- A reply's timing needn't be private.
 - Each token's owner may make 10,000 writes in a UTC day, not counting those that get `OK duplicate`. Tokens with the same role and name have one owner.
+- Records are kept forever.

@@ -96,6 +96,8 @@ A write gets `OK` once it's on disk. A repeated event gets `OK duplicate`, but a
 
 **A tablet should keep each event until it gets an `OK`.** Sending it again is always safe, so do that later after no reply, `ERR down`, `ERR quota` or `ERR future`. The server closes the connection after `ERR down`, `unauthorized`, `unknown` and `too_long`, and after an hour of silence.
 
+The server takes a tablet's times on trust. So a wrong clock gives a wrong account, until those events are voided and sent with the right times.
+
 ## What's proved
 **The account,** as it's worked out before being put into words. These hold at every moment of the day so far, given the day's events, each person's last events before it, the entries that apply and the children's ages (src/account_rules.stet):
 - Each room has just the people whom their latest events put there, and the order of those events and their repeats make no difference to that.
