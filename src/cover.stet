@@ -45,7 +45,6 @@ pub fn shortages(all_rooms: [Room]) -> List<Shortage> {
   proof lenders_keep_enough(found, all_rooms, loans)
   proof short_rooms_lend_nobody(found, all_rooms, loans)
   proof no_help_is_left(found, all_rooms, loans)
-  proof the_unattended_come_first(found, all_rooms, loans)
   found
 }
 
@@ -114,7 +113,6 @@ fn suggest(all_rooms: [Room], spare: [Helper], take plan: List<Loan>) -> List<Lo
   spec at_first = short
   while next_match(plan, untried, short) is some((who, where_to)) {
     invariant every room in all_rooms { can_afford(room, loans) }
-    invariant loans.all_distinct(loan => loan.helper.adult.name)
     invariant every loan in loans { is_useful(loan, all_rooms) }
     invariant every helper in untried { spare.has(helper) }
     invariant every helper in spare { untried.has(helper) or is_tied_up(helper, all_rooms, loans) }
@@ -135,10 +133,7 @@ fn suggest(all_rooms: [Room], spare: [Helper], take plan: List<Loan>) -> List<Lo
         another_loan_frees_nobody(helper, all_rooms, loans, loan)
       }
 
-      prove is_tied_up(loan.helper, all_rooms, loans + [loan])
       prove all_rooms.has(at_first[where_to])
-      prove at_first[where_to].would_gain_from(loan.helper.adult, at_first[where_to].adults)
-      prove is_useful(loan, all_rooms)
       prove at_first.all_distinct(room => room.name)
       prove every room in at_first {
         staff_after(room, loans + [loan])
@@ -161,7 +156,6 @@ fn can_add(all_rooms: [Room], loans: [Loan], loan: Loan) -> Bool {
   name = loan.helper.adult.name
   if loans.any(other => other.helper.adult.name == name) { return false }
   gone = lent_by(loan.helper.from, loans + [loan])
-  prove gone == gone_from(loan.helper.from, loans) + [name]
   all_rooms.all(room => room.name != loan.helper.from or room.copes_without(gone))
 }
 

@@ -39,6 +39,7 @@ fn key_of(event: Event) -> EventKey {
   (event.at, event.person, action)
 }
 
+// This is why writing one event leaves every other alone.
 proof fn each_event_has_its_own_key(one: Event, other: Event) {
   claim (key_of(one) == key_of(other)) == (one == other)
 }

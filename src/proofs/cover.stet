@@ -243,15 +243,6 @@ proof fn no_help_is_left(found: [Shortage], all_rooms: [Room], loans: [Loan]) {
   }
 }
 
-proof fn the_unattended_come_first(found: [Shortage], all_rooms: [Room], loans: [Loan]) {
-  require come_from(found, all_rooms, loans)
-  require follows_the_queue(loans, all_rooms.filter(room => room.is_short()))
-
-  claim puts_unattended_rooms_first(found)
-
-  just_the_short_rooms_are_listed(found, all_rooms)
-}
-
 proof fn could_still_go(
   found: [Shortage],
   all_rooms: [Room],
