@@ -233,3 +233,21 @@ test "unattended rooms still come first when there are too many qualifications t
       "red: short in 60 minutes; no cover left after the other short rooms",
     ]
 }
+
+// Blue's qualifications overlap so that finding the fewest holders would take far too long.
+test "unattended rooms still come first when the search for whom to keep gives up" {
+  needs = List.filled_by(64, n => "q{n}").join(" ")
+  staff = List.filled_by(128, n => "a{n} q{n % 64} q{n * 7 % 61} q{n * 19 % 59}")
+  outcome = outcome_of(
+    [
+      room_with("blue {needs}", 1, staff.map(adult => adult[..])),
+      room_with("red {needs}", 1, ["ann"]),
+    ] + List.filled_by(110, n => room_with("room{n.zero_pad(3)}", 4, []))
+  )
+
+  expect outcome[..2]
+    == ["blue: never short", "red: short in 60 minutes; no cover left after the other short rooms"]
+
+  sent = outcome[2..].map(line => line.count(" from blue"))
+  expect sent[0] == 1 and sent.reversed().is_sorted() and sent.sum() >= 128 - 64
+}
