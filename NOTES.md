@@ -7,12 +7,14 @@ None.
 1. An adult never counts in two rooms at once.
 2. A child who was never signed out still counts as present.
 3. A suggested cover never leaves another room short.
-4. The same events give the same account in any arrival order.
+4. The same events give the same account, and the same summary, in any arrival order.
 5. Every minute in which a room was short is in the account, and no other.
 6. An event that a tablet was told is saved is never lost or altered. It's only voided if the coordinator asks, and then for good.
 7. Only the coordinator changes the rules or reads where the children were.
 8. While the suggestions leave any room's children with no adult, they send nobody to a room that has one, and never two adults to one room.
 9. A child's date of birth never changes unless the coordinator has first asked to forget that child.
+10. A room's short minutes in a summary are exactly those of the daily accounts, and its half hours add up to them.
+11. A day's figure in a summary never understates: that many more adults, each holding the qualifications named, could with the suggested cover have left no room short in that half hour.
 
 ## Other rules
 - The coordinator chooses among the three rules for mixed ages.
@@ -31,6 +33,11 @@ None.
 - Stretches are exact, and are shown to the second. A minute on the clock counts as short if any part of it was.
 - A day runs between midnights in `--zone`. On a day when the clocks change, its times are shown with their offsets.
 - Today's account runs up to the present. An account is never final, since a late event changes it.
+- A summary takes each day as its own account has it. A room's figures count what really happened, before any cover.
+- After cover, a room that's still short lacks its missing number of adults, or one if it lacks only qualifications. A day's figure for a half hour is the most that all rooms together lacked at any one moment of it.
+- When the clocks go back, both passes of a half hour share one line of a summary. All their minutes count, and the day counts once.
+- A summary's checks are told apart by their words, and one that an account has twice counts as one day.
+- At the very instant of midnight, the new day has no account yet. A summary that reaches it ends with its date and `until 00:00`, and takes nothing from it.
 - A dated entry applies until one with a later date does, and replaces one with the same date.
 - An event more than five minutes ahead of the server's clock is refused. None is too old.
 - A tablet sends an event again after `ERR future`. Its times are otherwise taken on trust.
