@@ -143,6 +143,8 @@ test "a tablet can only send events" {
       "EVENTS 2027-01-07",
       "WHO 2027-01-07T08:00:00Z",
       "ACCOUNT 2027-01-07",
+      "SUMMARY 2027-01-04 2028-01-04",
+      "SUMMARY 2027-01-05 2027-01-04",
       "SETUP 2027-01-07",
       "RATIOS 2027-01-01 weighted 0:40",
       "ROOM 2027-01-01 red",
@@ -193,6 +195,25 @@ test "a late event corrects an account, under rules that were entered before a r
     start([])
     expect send("back", "ARRIVE 2027-01-07T08:10:00Z ann red") == "OK"
     expect ask("ACCOUNT 2027-01-07").contains("SHORT 09:00-09:10 (10 minutes)")
+  })
+}
+
+test "a summary that's refused leaves the connection open" {
+  with_server(() => {
+    replies = ask("""
+      RATIOS 2026-10-01 strictest 0:3 24:5 36:8
+      SUMMARY 2027-01-04
+      SUMMARY 2027-01-04 today
+      SUMMARY 2027-01-05 2027-01-04
+      SUMMARY 2027-03-02 2027-03-03
+      SUMMARY 2026-09-30 2026-10-02
+      SUMMARY 2027-01-04 2028-01-04
+      """)
+    for i, word in ["arguments", "bad_date", "bad_range", "future", "no_ratios"] {
+      expect replies.lines()[i + 1].starts_with("ERR {word} ")
+    }
+
+    expect replies.lines()[7].starts_with("Summary of 2027-01-04 to 2027-03-01, until 10:00")
   })
 }
 

@@ -11,7 +11,13 @@ pub data Credentials { role: Role, token: Text }
 
 pub type Request = command(Command) | query(Query)
 pub type Command = record(Event) | void(Event) | enter(Entry)
-pub type Query = events(time.Date) | setup(time.Date) | who(Moment) | account(time.Date)
+
+pub type Query =
+  | events(time.Date)
+  | setup(time.Date)
+  | who(Moment)
+  | account(time.Date)
+  | summary(from: time.Date, to: time.Date)
 
 // Parses a connection's first line.
 pub fn parse_credentials(line: [u8]) -> Credentials? {
@@ -27,9 +33,10 @@ pub fn parse(line: [u8]) -> Request {
     ["SETUP", date] => :query(:setup(parse_date(date)))
     ["WHO", at] => :query(:who(parse_time(at)))
     ["ACCOUNT", date] => :query(:account(parse_date(date)))
+    ["SUMMARY", from, to] => :query(:summary(parse_date(from), parse_date(to)))
     ["VOID", _, ..] => :command(:void(parse_event(words[1..])))
     ["RATIOS" | "ROOM" | "ADULT" | "CHILD" | "FORGET", ..] => :command(:enter(parse_entry(words)))
-    ["EVENTS" | "SETUP" | "WHO" | "ACCOUNT" | "VOID", ..] => fail Rejection.arguments
+    ["EVENTS" | "SETUP" | "WHO" | "ACCOUNT" | "SUMMARY" | "VOID", ..] => fail Rejection.arguments
     else => :command(:record(parse_event(words)))
   }
 }

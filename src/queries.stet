@@ -1,4 +1,5 @@
 // The requests that only read.
+import time { Date }
 import zone { Zone }
 import ./account { Records }
 import ./attendance { Attendance }
@@ -9,7 +10,11 @@ import ./register { Setup }
 import ./rejection { Rejection }
 import ./report
 import ./state { State }
+import ./summary { Summary }
+import ./summary_report
 import ./whereabouts { Kind }
+
+const max_summary_days = 366
 
 // Returns the reply.
 pub fn run(state: State, query: Query, local: Zone, now: Moment) -> Text {
@@ -18,6 +23,7 @@ pub fn run(state: State, query: Query, local: Zone, now: Moment) -> Text {
     :setup(date) => setup_lines(state.register.on(date))
     :who(at) => who_lines(state, Day.of(local.to_local(at).date, local), at)
     :account(date) => report.lines(records_of(state, Day.of(date, local), now), local)
+    :summary(from, to) => summary_lines(state, from, to, local, now)
   }
 
   var reply = "OK {lines.size}\n"
@@ -37,6 +43,22 @@ pub fn records_of(state: State, day: Day, now: Moment) -> Records {
     earlier: state.log.last_before(day),
     events: state.log.during(day).filter(event => event.at < now),
   }
+}
+
+fn summary_lines(state: State, from: Date, to: Date, local: Zone, now: Moment) -> List<Text> {
+  if not (0 <= time.days_between(from, to) < max_summary_days) { fail Rejection.bad_range }
+  var day = Day.of(from, local), found = Summary()
+  if day.start >= now { fail Rejection.future }
+
+  for date in from.through(to) {
+    day = Day.of(date, local)
+
+    // At the instant of midnight, today has no account yet.
+    if day.start < now { found.add_day(records_of(state, day, now)) }
+    if now < day.end { break }
+  }
+
+  ["Summary of {from} to {report.day_so_far(day, now, local)}"] + summary_report.lines(found)
 }
 
 fn event_line(logged: Logged) -> Text {

@@ -8,6 +8,7 @@ pub table Rejection | ends_connection: Bool | explanation: Str {
   bad_name          | false                 | "a name is 1 to 64 ASCII letters, digits, dots, dashes or underscores"
   bad_time          | false                 | "write a time as 2027-01-07T08:30:00Z or 2027-01-07T09:30:00+01:00"
   bad_date          | false                 | "write a date as 2027-01-07"
+  bad_range         | false                 | "give the first date and then the last, spanning at most 366 days"
   bad_ratios        | false                 | "give a rule, then MONTHS:CHILDREN (1 to 40) from 0 months"
   name_taken        | false                 | "a child and an adult can't share a name"
   child_exists      | false                 | "a child has that name, so use another, or FORGET the name first if its entry was wrong"

@@ -8,13 +8,7 @@ import ./rooms { Room }
 
 pub fn lines(records: Records, local: Zone) -> List<Text> {
   clock = WallClock { day: records.day, local }
-  so_far: Text = if records.until < records.day.end {
-    ", until {clock.show(records.until)}"
-  } else {
-    ""
-  }
-
-  var out: List<Text> = ["Account of {records.day.date}{so_far}"]
+  var out: List<Text> = ["Account of {day_so_far(records.day, records.until, local)}"]
 
   found = Account.of(records)
   for name in found.spells.keys().sorted() {
@@ -29,6 +23,12 @@ pub fn lines(records: Records, local: Zone) -> List<Text> {
 
   for doubt in doubts.find(records) { out.push("check: {explain(doubt, clock)}") }
   out
+}
+
+// The day's date, with the time if it isn't over by then.
+pub fn day_so_far(day: Day, until: Moment, local: Zone) -> Text {
+  clock = WallClock { day, local }
+  if until < day.end { "{day.date}, until {clock.show(until)}" } else { "{day.date}" }
 }
 
 fn add_stretches(edit out: List<Text>, spells: [Spell], clock: WallClock) {

@@ -1,0 +1,105 @@
+import time
+import tzdata
+import ./helpers { enter }
+import ./protocol
+import ./queries
+import ./state { State }
+
+const monday = "2027-01-04"
+const tuesday = "2027-01-05"
+const wednesday = "2027-01-06"
+
+// Each room and adult is a name, and then any qualifications. Kit and lou are babies.
+fn nursery(rooms: [Str], adults: [Str]) -> State {
+  var centre = State {}
+  enter(edit centre, "RATIOS 2026-10-01 strictest 0:3 24:5 36:8")
+  enter(edit centre, "CHILD kit 2026-05-14\nCHILD lou 2026-05-14")
+  for room in rooms { enter(edit centre, "ROOM 2026-10-01 {room}") }
+  for adult in adults { enter(edit centre, "ADULT 2026-10-01 {adult}") }
+  centre
+}
+
+// These people are in the room from 09:00.
+fn State.stay(edit self, date: Str, room: Str, people: [Str], until: Str = "15:00") {
+  for person in people {
+    enter(edit self, "ARRIVE {date}T09:00:00Z {person} {room}\nLEAVE {date}T{until}:00Z {person}")
+  }
+}
+
+fn State.take_break(edit self, date: Str, room: Str, adult: Str, from: Str, to: Str) {
+  enter(edit self, "BREAK {date}T{from}Z {adult}\nRETURN {date}T{to}Z {adult} {room}")
+}
+
+fn State.summary(
+  self,
+  from: Str,
+  to: Str,
+  now: Str = "2027-01-08T12:00:00Z",
+  zone: Str = "Europe/London",
+) -> Text {
+  :query(query) = protocol.parse("SUMMARY {from} {to}") else panic("that is a query")
+  local = tzdata.load(zone) else panic("that is a zone")
+  queries.run(self, query, local, time.parse(now) else panic("that is a time")).trim_end()
+}
+
+test "a minute on the clock counts once, however many parts of it were short" {
+  var centre = nursery(["red", "office"], ["ann", "bea"])
+  centre.stay(monday, "red", ["kit", "ann"])
+  centre.stay(monday, "office", ["bea"])
+  centre.take_break(monday, "red", "ann", "09:29:40", "09:30:10")
+  centre.take_break(monday, "red", "ann", "09:30:30", "09:30:50")
+  expect centre.summary(monday, monday) == """
+    OK 3
+    Summary of 2027-01-04 to 2027-01-04
+    office: never short
+    red: short in 2 minutes on 1 day, unattended in 2 minutes
+    """
+}
+
+test "each day of a summary has its own entries and ages" {
+  var centre = nursery(["red"], ["ann"])
+  for child in ["a", "b", "c", "d"] { enter(edit centre, "CHILD {child} 2025-01-05") }
+  for date in [monday, tuesday, wednesday] {
+    centre.stay(date, "red", ["ann", "a", "b", "c", "d"], until: "09:30")
+  }
+
+  enter(edit centre, "ROOM 2027-01-06 red lead")
+  expect centre.summary(monday, wednesday) == """
+    OK 2
+    Summary of 2027-01-04 to 2027-01-06
+    red: short in 60 minutes on 2 days
+    """
+}
+
+test "a summary is refused for its range, then for the future, and then for want of ratios" {
+  (centre, now) = (nursery([], []), "2027-01-06T10:00:00Z")
+  expect centre.summary(tuesday, monday, now) fails :bad_range
+  expect centre.summary(monday, "2028-01-05", now) fails :bad_range
+  expect centre.summary("2027-01-08", each("2027-01-07", "2029-01-01"), now) fails :bad_range
+  expect centre.summary("0000-01-01", "9999-12-31", now) fails :bad_range
+  expect centre.summary("2027-01-07", "2027-01-08", now) fails :future
+  expect State {}.summary("9999-12-31", "9999-12-31", now) fails :future
+  expect centre.summary("2026-09-30", "2026-10-02", now) fails :no_ratios
+}
+
+test "a summary that reaches today stops at the present" {
+  var centre = nursery(["red"], [])
+  centre.stay(wednesday, "red", ["kit"])
+  expect centre.summary(monday, each(wednesday, "2028-01-04"), "2027-01-06T09:10:30Z") == """
+    OK 2
+    Summary of 2027-01-04 to 2027-01-06, until 09:10:30
+    red: short in 11 minutes on 1 day, unattended in 11 minutes
+    """
+}
+
+test "at midnight, a summary can end with the new day but can't begin with it" {
+  var centre = nursery([], [])
+  enter(edit centre, "ROOM 2027-01-06 red")
+  midnight = "2027-01-06T00:00:00Z"
+  expect centre.summary(wednesday, wednesday, midnight) fails :future
+  expect centre.summary(monday, tuesday, midnight).lines()[1] == "Summary of {monday} to {tuesday}"
+  expect centre.summary(monday, wednesday, midnight) == """
+    OK 1
+    Summary of 2027-01-04 to 2027-01-06, until 00:00
+    """
+}
