@@ -205,14 +205,21 @@ fn Account.add_spell(edit self, spell: Spell) {
 }
 
 // How many minutes on the clock had any part of these spells, which are in order of time.
-pub fn minutes_in(spells: [Spell]) -> Int {
-  minute = 1m.micros()
-  var total = 0, counted_until = Int.min_value()
+pub fn minutes_in(spells: [Spell]) -> Int { short_minutes(spells).size }
+
+// For each of those minutes, its first moment that's in a spell.
+pub fn short_minutes(spells: [Spell]) -> List<Moment> {
+  var found = List<Moment>()
   for spell in spells {
-    first = max(spell.start.micros().floor_div(minute), counted_until)
-    counted_until = (spell.end.micros() - 1).floor_div(minute) + 1
-    total += counted_until - first
+    var at = spell.start
+    if found.last() is some(counted) { at = max(at, next_minute(counted)) }
+    while at < spell.end {
+      found.push(at)
+      at = next_minute(at)
+    }
   }
 
-  total
+  found
 }
+
+fn next_minute(at: Moment) -> Moment { at + (1m - 1us * at.micros().floor_mod(1m.micros())) }

@@ -54,7 +54,7 @@ fn summary_lines(state: State, from: Date, to: Date, local: Zone, now: Moment) -
     day = Day.of(date, local)
 
     // At the instant of midnight, today has no account yet.
-    if day.start < now { found.add_day(records_of(state, day, now)) }
+    if day.start < now { found.add_day(records_of(state, day, now), local) }
     if now < day.end { break }
   }
 

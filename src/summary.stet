@@ -1,5 +1,8 @@
 // Adds up daily accounts. It keeps only totals, so that just one day's account is held at a time.
+import time { Date }
+import zone { Zone }
 import ./account { Account, Records, Spell }
+import ./half_hours
 import ./names { Name }
 
 pub type Summary { pub readonly rooms: Map<Name, RoomTotals> = Map() }
@@ -9,18 +12,32 @@ pub type RoomTotals {
   pub readonly minutes: Int = 0,
   pub readonly days: Int = 0,
   pub readonly unattended_minutes: Int = 0,
+  pub readonly by_half_hour: [Tally; half_hours.per_day] = [Tally {}; half_hours.per_day],
 }
+
+// A room's short minutes in one half hour, and how many Mondays, Tuesdays and so on had any.
+pub data Tally { minutes: Int = 0, weekdays: [Int; 7] = [0; 7] }
 
 pub fn Summary.new() -> Summary { Summary {} }
 
-pub fn Summary.add_day(edit self, records: Records) {
+pub fn Summary.add_day(edit self, records: Records, local: Zone) {
   found = Account.of(records)
-  for name, spells in found.spells { @rooms.get_or_insert(name, RoomTotals {}).add_day(spells) }
+  for name, spells in found.spells {
+    @rooms.get_or_insert(name, RoomTotals {}).add_day(spells, records.day.date, local)
+  }
 }
 
-fn RoomTotals.add_day(edit self, spells: [Spell]) {
+fn RoomTotals.add_day(edit self, spells: [Spell], date: Date, local: Zone) {
   if spells.is_empty() { return }
-  @minutes += account.minutes_in(spells)
   @days += 1
   @unattended_minutes += account.minutes_in(spells.filter(it => it.shortage.room.is_unattended()))
+
+  var has_day = [false; half_hours.per_day]
+  for minute in account.short_minutes(spells) {
+    half_hour = half_hours.of(minute, local)
+    @minutes += 1
+    @by_half_hour[half_hour].minutes += 1
+    if not has_day[half_hour] { @by_half_hour[half_hour].weekdays[date.weekday() - 1] += 1 }
+    has_day[half_hour] = true
+  }
 }

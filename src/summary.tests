@@ -49,10 +49,12 @@ test "a minute on the clock counts once, however many parts of it were short" {
   centre.take_break(monday, "red", "ann", "09:29:40", "09:30:10")
   centre.take_break(monday, "red", "ann", "09:30:30", "09:30:50")
   expect centre.summary(monday, monday) == """
-    OK 3
+    OK 5
     Summary of 2027-01-04 to 2027-01-04
     office: never short
     red: short in 2 minutes on 1 day, unattended in 2 minutes
+      09:00-09:30 1 minute on 1 day (Mon 1)
+      09:30-10:00 1 minute on 1 day (Mon 1)
     """
 }
 
@@ -65,9 +67,40 @@ test "each day of a summary has its own entries and ages" {
 
   enter(edit centre, "ROOM 2027-01-06 red lead")
   expect centre.summary(monday, wednesday) == """
-    OK 2
+    OK 3
     Summary of 2027-01-04 to 2027-01-06
     red: short in 60 minutes on 2 days
+      09:00-09:30 60 minutes on 2 days (Mon 1, Wed 1)
+    """
+}
+
+test "when the clocks go back, both passes of a half hour share a line" {
+  var centre = nursery(["red"], [])
+  enter(edit centre, "ARRIVE 2026-10-25T00:00:00Z kit red\nLEAVE 2026-10-25T02:00:00Z kit")
+  expect centre.summary("2026-10-24", "2026-10-26") == """
+    OK 4
+    Summary of 2026-10-24 to 2026-10-26
+    red: short in 120 minutes on 1 day, unattended in 120 minutes
+      01:00-01:30 60 minutes on 1 day (Sun 1)
+      01:30-02:00 60 minutes on 1 day (Sun 1)
+    """
+}
+
+// There the clocks go from 02:45 to 03:45.
+test "the clocks can change in the middle of a half hour" {
+  var centre = nursery([], [])
+  enter(edit centre, """
+    RATIOS 2026-09-01 strictest 0:3
+    ROOM 2026-09-01 red
+    ARRIVE 2026-09-27T02:40:00+12:45 kit red
+    LEAVE 2026-09-27T03:55:00+13:45 kit
+    """)
+  expect centre.summary("2026-09-27", "2026-09-27", zone: "Pacific/Chatham") == """
+    OK 4
+    Summary of 2026-09-27 to 2026-09-27
+    red: short in 15 minutes on 1 day, unattended in 15 minutes
+      02:30-03:00 5 minutes on 1 day (Sun 1)
+      03:30-04:00 10 minutes on 1 day (Sun 1)
     """
 }
 
@@ -86,9 +119,10 @@ test "a summary that reaches today stops at the present" {
   var centre = nursery(["red"], [])
   centre.stay(wednesday, "red", ["kit"])
   expect centre.summary(monday, each(wednesday, "2028-01-04"), "2027-01-06T09:10:30Z") == """
-    OK 2
+    OK 3
     Summary of 2027-01-04 to 2027-01-06, until 09:10:30
     red: short in 11 minutes on 1 day, unattended in 11 minutes
+      09:00-09:30 11 minutes on 1 day (Wed 1)
     """
 }
 

@@ -1,6 +1,9 @@
 // Puts a summary into words for the coordinator.
+import ./half_hours { HalfHour }
 import ./names { Name }
-import ./summary { RoomTotals, Summary }
+import ./summary { RoomTotals, Summary, Tally }
+
+const weekday_names: List<Text> = ["Mon", "Tue", "Wed", "Thu", "Fri", "Sat", "Sun"]
 
 // The lines that follow the heading.
 pub fn lines(found: Summary) -> List<Text> {
@@ -14,8 +17,25 @@ fn room_lines(name: Name, room: RoomTotals) -> List<Text> {
     out[0].add(", unattended in {minutes(room.unattended_minutes)}")
   }
 
+  for half_hour, tally in room.by_half_hour {
+    if tally.minutes > 0 { out.push("  {span(half_hour)} {describe(tally)}") }
+  }
+
   out
 }
+
+fn describe(tally: Tally) -> Text {
+  var weekdays = List<Text>()
+  for i, count in tally.weekdays {
+    if count > 0 { weekdays.push("{weekday_names[i]} {count}") }
+  }
+
+  "{minutes(tally.minutes)} on {days(tally.weekdays.sum())} ({weekdays.join(", ")})"
+}
+
+fn span(half_hour: HalfHour) -> Text { "{clock(30 * half_hour)}-{clock(30 * half_hour + 30)}" }
+
+fn clock(minute: Int) -> Text { "{(minute / 60).zero_pad(2)}:{(minute % 60).zero_pad(2)}" }
 
 fn minutes(count: Int) -> Text { count.with_noun("minute") }
 
