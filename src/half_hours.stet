@@ -10,6 +10,23 @@ pub fn of(at: Moment, local: Zone) -> HalfHour {
   local_micros(at, local).floor_div(30m.micros()).floor_mod(per_day)
 }
 
+// Those that any moment from `start` until just before `end` is in. One may be listed twice.
+pub fn during(start: Moment, end: Moment, local: Zone) -> List<HalfHour> {
+  var found = List<HalfHour>(), at = start
+  while at < end {
+    found.push(of(at, local))
+    at = lasts_until(at, local)
+  }
+
+  found
+}
+
+// When the half hour ends, or the clocks change if that's sooner.
+fn lasts_until(at: Moment, local: Zone) -> Moment {
+  end = at + (30m - 1us * local_micros(at, local).floor_mod(30m.micros()))
+  if local.next_change(at) is some(change) { min(change, end) } else { end }
+}
+
 fn local_micros(at: Moment, local: Zone) -> Int {
   at.micros() + local.offset_at(at).seconds * 1s.micros()
 }

@@ -4,8 +4,12 @@ import zone { Zone }
 import ./account { Account, Records, Spell }
 import ./half_hours
 import ./names { Name }
+import ./shortfall { Lack }
 
-pub type Summary { pub readonly rooms: Map<Name, RoomTotals> = Map() }
+pub type Summary {
+  pub readonly rooms: Map<Name, RoomTotals> = Map(),
+  pub readonly still_lacking: List<LackTotals> = List.filled(half_hours.per_day, LackTotals {}),
+}
 
 // When a room was short, before any cover.
 pub type RoomTotals {
@@ -18,6 +22,9 @@ pub type RoomTotals {
 // A room's short minutes in one half hour, and how many Mondays, Tuesdays and so on had any.
 pub data Tally { minutes: Int = 0, weekdays: [Int; 7] = [0; 7] }
 
+// What one half hour lacked after cover. `figures` has the adults for each day that lacked any.
+pub data LackTotals { figures: List<Int> = [], qualifications: Set<Name> = Set() }
+
 pub fn Summary.new() -> Summary { Summary {} }
 
 pub fn Summary.add_day(edit self, records: Records, local: Zone) {
@@ -25,6 +32,15 @@ pub fn Summary.add_day(edit self, records: Records, local: Zone) {
   for name, spells in found.spells {
     @rooms.get_or_insert(name, RoomTotals {}).add_day(spells, records.day.date, local)
   }
+
+  for half_hour, lack in shortfall.by_half_hour(found, local) {
+    @still_lacking[half_hour].add_day(lack)
+  }
+}
+
+fn LackTotals.add_day(edit self, lack: Lack) {
+  if lack.adults > 0 { @figures.push(lack.adults) }
+  @qualifications.add_all(lack.qualifications)
 }
 
 fn RoomTotals.add_day(edit self, spells: [Spell], date: Date, local: Zone) {

@@ -1,13 +1,14 @@
 // Puts a summary into words for the coordinator.
 import ./half_hours { HalfHour }
 import ./names { Name }
-import ./summary { RoomTotals, Summary, Tally }
+import ./summary { LackTotals, RoomTotals, Summary, Tally }
 
 const weekday_names: List<Text> = ["Mon", "Tue", "Wed", "Thu", "Fri", "Sat", "Sun"]
 
 // The lines that follow the heading.
 pub fn lines(found: Summary) -> List<Text> {
   found.rooms.keys().sorted().flat_map(name => room_lines(name, found.rooms[name]))
+    + lack_lines(found.still_lacking)
 }
 
 fn room_lines(name: Name, room: RoomTotals) -> List<Text> {
@@ -31,6 +32,26 @@ fn describe(tally: Tally) -> Text {
   }
 
   "{minutes(tally.minutes)} on {days(tally.weekdays.sum())} ({weekdays.join(", ")})"
+}
+
+fn lack_lines(still_lacking: [LackTotals]) -> List<Text> {
+  var out: List<Text> = ["Still lacking after cover:"]
+  for half_hour, lack in still_lacking {
+    if not lack.figures.is_empty() { out.push("  {span(half_hour)} {describe_lack(lack)}") }
+  }
+
+  if out.size == 1 { out[0].add(" nothing") }
+  out
+}
+
+fn describe_lack(lack: LackTotals) -> Text {
+  figures = lack.figures.sorted().chunks_by(adults => adults)
+  var text = figures.map(same => "{same[0].with_noun("adult")} on {days(same.size)}").join(", ")
+  if not lack.qualifications.is_empty() {
+    text.add("; with {lack.qualifications.keys().sorted().join(", ")}")
+  }
+
+  text
 }
 
 fn span(half_hour: HalfHour) -> Text { "{clock(30 * half_hour)}-{clock(30 * half_hour + 30)}" }
