@@ -21,8 +21,13 @@ pub fn lines(records: Records, local: Zone) -> List<Text> {
     }
   }
 
-  for doubt in doubts.find(records) { out.push("check: {explain(doubt, clock)}") }
+  out += checks(records, local)
   out
+}
+
+pub fn checks(records: Records, local: Zone) -> List<Text> {
+  clock = WallClock { day: records.day, local }
+  doubts.find(records).map(doubt => "check: {explain(doubt, clock)}")
 }
 
 // The day's date, with the time if it isn't over by then.

@@ -4,11 +4,13 @@ import zone { Zone }
 import ./account { Account, Records, Spell }
 import ./half_hours
 import ./names { Name }
+import ./report
 import ./shortfall { Lack }
 
 pub type Summary {
   pub readonly rooms: Map<Name, RoomTotals> = Map(),
   pub readonly still_lacking: List<LackTotals> = List.filled(half_hours.per_day, LackTotals {}),
+  pub readonly checks: Map<Text, Recurrence> = Map(),  // by their lines, in the order first seen
 }
 
 // When a room was short, before any cover.
@@ -25,6 +27,8 @@ pub data Tally { minutes: Int = 0, weekdays: [Int; 7] = [0; 7] }
 // What one half hour lacked after cover. `figures` has the adults for each day that lacked any.
 pub data LackTotals { figures: List<Int> = [], qualifications: Set<Name> = Set() }
 
+pub data Recurrence { first: Date, days: Int = 0 }
+
 pub fn Summary.new() -> Summary { Summary {} }
 
 pub fn Summary.add_day(edit self, records: Records, local: Zone) {
@@ -35,6 +39,11 @@ pub fn Summary.add_day(edit self, records: Records, local: Zone) {
 
   for half_hour, lack in shortfall.by_half_hour(found, local) {
     @still_lacking[half_hour].add_day(lack)
+  }
+
+  // An account can have one line twice, if two events were in the same second.
+  for line in Set.of(report.checks(records, local)) {
+    @checks.get_or_insert(line, Recurrence { first: records.day.date }).days += 1
   }
 }
 

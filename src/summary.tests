@@ -175,6 +175,41 @@ test "the clocks can change in the middle of a half hour" {
     """
 }
 
+test "a forgotten sign-out swamps the figures, and the checks say so until it's sent" {
+  var centre = nursery(["red"], ["ann"])
+  centre.stay(monday, "red", ["ann"])
+  enter(edit centre, "ARRIVE 2027-01-04T09:00:00Z kit red")
+  reply = centre.summary(monday, wednesday)
+  lines = reply.lines()
+  expect lines[0] == "OK 101"
+  expect lines[2] == "red: short in 3,420 minutes on 3 days, unattended in 3,420 minutes"
+  expect lines[3] == "  00:00-00:30 60 minutes on 2 days (Tue 1, Wed 1)"
+  expect lines[50] == "  23:30-24:00 90 minutes on 3 days (Mon 1, Tue 1, Wed 1)"
+  expect lines[100..].join("\n") == """
+    check: kit was never signed out (3 days, first 2027-01-04)
+    check: kit still counts as present from an earlier day (2 days, first 2027-01-05)
+    """
+
+  enter(edit centre, "LEAVE 2027-01-04T15:00:00Z kit")
+  expect centre.summary(monday, wednesday) == """
+    OK 3
+    Summary of 2027-01-04 to 2027-01-06
+    red: never short
+    Still lacking after cover: nothing
+    """
+}
+
+test "a check that an account has twice counts as one day" {
+  var centre = nursery([], [])
+  enter(edit centre, "BREAK 2027-01-04T09:00:01.2Z kit\nBREAK 2027-01-04T09:00:01.7Z kit")
+  expect centre.summary(monday, tuesday) == """
+    OK 3
+    Summary of 2027-01-04 to 2027-01-05
+    Still lacking after cover: nothing
+    check: kit is a child, so the break at 09:00:01 is ignored (1 day, first 2027-01-04)
+    """
+}
+
 test "a summary is refused for its range, then for the future, and then for want of ratios" {
   (centre, now) = (nursery([], []), "2027-01-06T10:00:00Z")
   expect centre.summary(tuesday, monday, now) fails :bad_range

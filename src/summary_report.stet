@@ -9,6 +9,7 @@ const weekday_names: List<Text> = ["Mon", "Tue", "Wed", "Thu", "Fri", "Sat", "Su
 pub fn lines(found: Summary) -> List<Text> {
   found.rooms.keys().sorted().flat_map(name => room_lines(name, found.rooms[name]))
     + lack_lines(found.still_lacking)
+    + found.checks.map((line, seen) => "{line} ({days(seen.days)}, first {seen.first})")
 }
 
 fn room_lines(name: Name, room: RoomTotals) -> List<Text> {
