@@ -4,7 +4,7 @@ import ./model { Group, Loan, Model }
 import ./sample_days { room_names }
 
 // A room during a time in which nobody moved. `suggestion` is what the server says about it.
-data Slot {
+pub data Slot {
   start: Moment,
   end: Moment,
   group: Group,
@@ -14,6 +14,13 @@ data Slot {
 }
 
 pub fn expect_account(expected: Model, lines: [Text]) {
+  slots = slots_of(expected, lines)
+  expect lines.map(line => with_sorted_choices(line))
+    == account_lines(expected, slots) + checks(expected).map(words => "check: {words}")
+}
+
+// The model's day, with the suggestions in these lines of the server's, which have to be fair.
+pub fn slots_of(expected: Model, lines: [Text]) -> List<Slot> {
   cuts = expected.cuts()
   suggestions = read_suggestions(lines, cuts.map(at => expected.show(at)))
   var slots = List<Slot>()
@@ -33,8 +40,7 @@ pub fn expect_account(expected: Model, lines: [Text]) {
     slots += simultaneous
   }
 
-  expect lines.map(line => with_sorted_choices(line))
-    == account_lines(expected, slots) + checks(expected).map(words => "check: {words}")
+  slots
 }
 
 // ## Reading and judging the suggestions
@@ -61,7 +67,7 @@ fn read_suggestions(lines: [Text], times: [Text]) -> Map<(Text, Int), Text> {
   found
 }
 
-fn Slot.loans(self) -> List<Loan> {
+pub fn Slot.loans(self) -> List<Loan> {
   helpers = @suggestion.cut_text("cover: ").1 else return []
   helpers.split_text(", ").map(helper => {
     [adult, "from", from] = helper.words().list() else panic("can't read {helper}")
@@ -177,7 +183,7 @@ fn minutes(expected: Model, slots: [Slot]) -> Text {
 
 // ## The records to check
 
-fn checks(expected: Model) -> List<Text> {
+pub fn checks(expected: Model) -> List<Text> {
   unknown = room_names.filter(room => expected.was_used(room) and not expected.rooms.has(room))
   unknown.map(room => "room {room} isn't entered for this day, so no qualification is asked of it")
     + model.everyone().flat_map(person => checks_on(expected, person))

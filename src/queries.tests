@@ -5,6 +5,7 @@ import tzdata
 import ./commands
 import ./model { Model }
 import ./model_account
+import ./model_summary { ModelDay }
 import ./protocol
 import ./sample_days { SampleDay, Step }
 
@@ -82,6 +83,34 @@ test "the account reads as the model's does, and its suggestions are fair" (seed
   model_account.expect_account(Model.of(day), lines)
 }
 
+test "a summary of the days around a sample day reads as the model's does" (seed: Int) {
+  var rng = random.new(seed)
+  day = SampleDay.draw(edit rng)
+  saved = state_after(day.steps, day.now)
+  (first, last) = (-rng.below(4), rng.below(4))
+  (from, to) = (day.calendar.plus_days(first).date, day.calendar.plus_days(last).date)
+
+  var days = List<ModelDay>(), heading = "Summary of {from} to {to}"
+  for n in first..=last {
+    calendar = day.calendar.plus_days(n)
+    expected = Model.of(SampleDay { ..day, calendar })
+    if calendar.start <= day.now < calendar.end {
+      heading = "Summary of {from} to {calendar.date}, until {expected.show(day.now)}"
+    }
+
+    if calendar.start < day.now {
+      slots = model_account.slots_of(expected, ask(saved, day, "ACCOUNT {calendar.date}"))
+      days.push(ModelDay { expected, slots })
+    }
+  }
+
+  expect ask(saved, day, "SUMMARY {from} {to}") == [heading] + model_summary.lines(days)
+}
+
+fn week_around(day: SampleDay) -> Text {
+  "SUMMARY {day.calendar.plus_days(-3).date} {day.calendar.plus_days(3).date}"
+}
+
 test "every answer is the same in any order of arrival, and with repeats" (seed: Int) {
   var rng = random.new(seed)
   day = SampleDay.draw(edit rng)
@@ -93,8 +122,7 @@ test "every answer is the same in any order of arrival, and with repeats" (seed:
   }
 
   (one, other) = (state_after(day.steps, day.now), state_after(shuffled, day.now))
-  for word in ["ACCOUNT", "EVENTS"] {
-    line = "{word} {day.calendar.date}"
+  for line in ["ACCOUNT {day.calendar.date}", "EVENTS {day.calendar.date}", week_around(day)] {
     expect ask(one, day, line) == ask(other, day, line)
   }
 }
@@ -132,5 +160,27 @@ test "the sample days lead to every kind of line" {
     "never signed out",
   ] {
     expect accounts.contains(words)
+  }
+}
+
+test "the sample days lead to every kind of line in a summary" {
+  var summaries = ""
+  for seed in 0..50 {
+    var rng = random.new(seed)
+    day = SampleDay.draw(edit rng)
+    summaries.add(ask(state_after(day.steps, day.now), day, week_around(day)).join("\n"))
+  }
+
+  for words in [
+    ", until 00:00\n",
+    "never short",
+    ", unattended in ",
+    "(Mon 1, Sun 1)",
+    "cover: nothing",
+    "1 adult on 1 day, 2 adults on ",
+    "; with first-aid, lead",
+    " days, first ",
+  ] {
+    expect summaries.contains(words)
   }
 }

@@ -24,6 +24,7 @@ const calendars: List<Text> = [
   "America/Havana      2025-11-02  2025-11-02T04:00 2025-11-02T05:00 2025-11-03T05:00  -240 -300",
   "America/Santiago    2025-04-05  2025-04-05T03:00 2025-04-06T03:00 2025-04-06T04:00  -180 -240",
   "Australia/Lord_Howe 2025-10-05  2025-10-04T13:30 2025-10-04T15:30 2025-10-05T13:00   630  660",
+  "Pacific/Chatham     2025-04-06  2025-04-05T10:15 2025-04-05T14:00 2025-04-06T11:15   825  765",
   "Asia/Kolkata        2025-02-28  2025-02-27T18:30 2025-02-28T00:00 2025-02-28T18:30   330  330",
   "Pacific/Kiritimati  2025-03-01  2025-02-28T10:00 2025-03-01T00:00 2025-03-01T10:00   840  840",
   "America/New_York    2024-02-29  2024-02-29T05:00 2024-03-01T00:00 2024-03-01T05:00  -300 -300",
@@ -38,6 +39,21 @@ fn Calendar.read(row: Str) -> Calendar? {
     change: try time.parse("{change}:00Z"),
     end: try time.parse("{end}:00Z"),
     offsets: (try before.to_int(), try after.to_int()),
+  }
+}
+
+// A nearby day. The clocks don't change on any but this one.
+pub fn Calendar.plus_days(self, days: Int) -> Calendar {
+  if days == 0 { return self }
+  start = if days < 0 { @start + 24h * days } else { @end + 24h * (days - 1) }
+  offset = if days < 0 { @offsets.0 } else { @offsets.1 }
+  Calendar {
+    zone: @zone,
+    date: shifted(@date, days),
+    start,
+    change: start,
+    end: start + 24h,
+    offsets: (offset, offset),
   }
 }
 
