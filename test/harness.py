@@ -12,8 +12,12 @@ DATE = "2025-01-07"
 
 
 @contextmanager
-def running_server():
-    settings = {f"{role.upper()}_TOKENS": f"{role}:{token}" for role, token in TOKENS.items()}
+def running_server(senders=1):
+    """Each role has that many tokens, and each token has its own quota."""
+    settings = {
+        f"{role.upper()}_TOKENS": ",".join(f"{role}{n}:{token}-{n}" for n in range(senders))
+        for role, token in TOKENS.items()
+    }
     command = [os.environ["PROGRAM"], "--listen", f"127.0.0.1:{PORT}", "--zone", "Europe/London"]
     with subprocess.Popen(command, env=os.environ | settings, stdout=subprocess.PIPE) as server:
         try:
@@ -23,10 +27,10 @@ def running_server():
             server.kill()
 
 
-def send(role, lines):
+def send(role, lines, sender=0):
     """Sends lines on a new connection, and returns all that comes back after the sign-in."""
     with socket.create_connection(("127.0.0.1", PORT), timeout=120) as connection:
-        request = [f"AUTH {role} {TOKENS[role]}", *lines, ""]
+        request = [f"AUTH {role} {TOKENS[role]}-{sender}", *lines, ""]
         connection.sendall("\n".join(request).encode())
         connection.shutdown(socket.SHUT_WR)
         replies = connection.makefile().read().splitlines()
@@ -34,11 +38,11 @@ def send(role, lines):
     return replies[1:]
 
 
-def save_all(role, lines, connections=40):
+def save_all(role, lines, connections=40, sender=0):
     """Sends writes on many connections at once. Each has to be accepted."""
     shares = [lines[n::connections] for n in range(connections)]
     with ThreadPoolExecutor(connections) as pool:
-        for share, replies in zip(shares, pool.map(lambda share: send(role, share), shares)):
+        for share, replies in zip(shares, pool.map(lambda share: send(role, share, sender), shares)):
             assert replies == ["OK"] * len(share), set(replies)
 
 

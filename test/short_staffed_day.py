@@ -44,7 +44,11 @@ with running_server():
     began = time.monotonic()
     account = send("coordinator", [f"ACCOUNT {DATE}"])
     print(f"the account of {len(events)} events took {time.monotonic() - began:.1f} s")
+    began = time.monotonic()
+    summary = send("coordinator", [f"SUMMARY {DATE} {DATE}"])
+    print(f"its summary took {time.monotonic() - began:.1f} s")
 
 assert account[0] == f"OK {len(account) - 1}", account[0]
 headings = {line for line in account if line.startswith("room")}
 assert all(f"room{n}: short in 540 minutes" in headings for n in range(ROOMS) if n not in STAFFED)
+assert "room0: short in 540 minutes on 1 day, unattended in 540 minutes" in summary, summary[:3]
