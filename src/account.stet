@@ -209,11 +209,25 @@ pub fn minutes_in(spells: [Spell]) -> Int { short_minutes(spells).size }
 
 // For each of those minutes, its first moment that's in a spell.
 pub fn short_minutes(spells: [Spell]) -> List<Moment> {
+  claim if follow_each_other(spells) { are_the_short_minutes(result, spells) }
+
   var found = List<Moment>()
-  for spell in spells {
+  for done, spell in spells {
+    invariant are_different_short_minutes(found, spells[..done])
+    invariant if follow_each_other(spells) {
+      every earlier in spells[..done] { has_each_minute(found, earlier.start, earlier.end) }
+    }
+
     var at = spell.start
     if found.last() is some(counted) { at = max(at, next_minute(counted)) }
     while at < spell.end {
+      invariant are_different_short_minutes(found, spells[..done + 1]) and spell.start <= at
+      invariant if at < spell.end and found.last() is some(last) { minute_of(last) < minute_of(at) }
+      invariant if follow_each_other(spells) {
+        has_each_minute(found, spell.start, at)
+          and every earlier in spells[..done] { has_each_minute(found, earlier.start, earlier.end) }
+      }
+
       found.push(at)
       at = next_minute(at)
     }

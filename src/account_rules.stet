@@ -108,6 +108,37 @@ pub spec fn Records.needs_adults_for(
     and ratios.is_just_enough(room.adults_needed, @ratios.mixed_ages, child_ratios)
 }
 
+// ## Counting minutes
+
+pub spec fn follow_each_other(spells: [Spell]) -> Bool {
+  every j in 0..spells.size {
+    every i in 0..j { spells[i].end <= spells[j].start }
+  }
+}
+
+// There's one moment for each minute on the clock that has any part of a spell, and no other.
+pub spec fn are_the_short_minutes(moments: [Moment], spells: [Spell]) -> Bool {
+  are_different_short_minutes(moments, spells)
+    and every spell in spells { has_each_minute(moments, spell.start, spell.end) }
+}
+
+pub spec fn are_different_short_minutes(moments: [Moment], spells: [Spell]) -> Bool {
+  (every i in 1..moments.size { minute_of(moments[i - 1]) < minute_of(moments[i]) })
+    and every at in moments {
+      any spell in spells { spell.start <= at < spell.end }
+    }
+}
+
+pub spec fn has_each_minute(moments: [Moment], start: Moment, end: Moment) -> Bool {
+  every at: Moment {
+    if start <= at < end {
+      any counted in moments { minute_of(counted) == minute_of(at) }
+    }
+  }
+}
+
+pub spec fn minute_of(at: Moment) -> Int { at.micros().floor_div(60_000_000) }
+
 // ## What follows for the rooms of a right account
 
 pub proof fn no_adult_is_in_two_rooms(records: Records, all_rooms: [Room], history: [Event]) {

@@ -20,6 +20,7 @@ pub type RoomTotals {
   pub readonly unattended_minutes: Int = 0,
   pub readonly by_half_hour: [Tally; half_hours.per_day] = [Tally {}; half_hours.per_day],
 }
+  claim @minutes == @by_half_hour.sum(tally => tally.minutes)
 
 // A room's short minutes in one half hour, and how many Mondays, Tuesdays and so on had any.
 pub data Tally { minutes: Int = 0, weekdays: [Int; 7] = [0; 7] }
@@ -31,9 +32,32 @@ pub data Recurrence { first: Date, days: Int = 0 }
 
 pub fn Summary.new() -> Summary { Summary {} }
 
+pub spec fn Summary.minutes_of(self, room: Name) -> Int { @rooms.get(room)?.minutes else 0 }
+
 pub fn Summary.add_day(edit self, records: Records, local: Zone) {
+  // Each room gains exactly the short minutes of the day's own account.
+  claim every room: Name {
+    @minutes_of(room)
+      == (old self).minutes_of(room)
+        + if Account.of(records).spells.get(room) is some(spells) {
+          account.minutes_in(spells)
+        } else {
+          0
+        }
+  }
+
   found = Account.of(records)
   for name, spells in found.spells {
+    invariant every room: Name {
+      @minutes_of(room)
+        == (old self).minutes_of(room)
+          + if not _rest.has(room) and found.spells.get(room) is some(own) {
+            account.minutes_in(own)
+          } else {
+            0
+          }
+    }
+
     @rooms.get_or_insert(name, RoomTotals {}).add_day(spells, records.day.date, local)
   }
 
@@ -53,12 +77,27 @@ fn LackTotals.add_day(edit self, lack: Lack) {
 }
 
 fn RoomTotals.add_day(edit self, spells: [Spell], date: Date, local: Zone) {
+  claim @minutes == old @minutes + account.minutes_in(spells)
+  claim every half_hour, tally in @by_half_hour {
+    tally.minutes
+      == (old @by_half_hour)[half_hour].minutes
+        + account.short_minutes(spells).count(at => half_hours.of(at, local) == half_hour)
+  }
+
   if spells.is_empty() { return }
   @days += 1
   @unattended_minutes += account.minutes_in(spells.filter(it => it.shortage.room.is_unattended()))
 
   var has_day = [false; half_hours.per_day]
-  for minute in account.short_minutes(spells) {
+  short = account.short_minutes(spells)
+  for done, minute in short {
+    invariant @minutes == old @minutes + done
+      and @minutes == @by_half_hour.sum(tally => tally.minutes)
+    invariant every i, tally in @by_half_hour {
+      tally.minutes
+        == (old @by_half_hour)[i].minutes + short[..done].count(at => half_hours.of(at, local) == i)
+    }
+
     half_hour = half_hours.of(minute, local)
     @minutes += 1
     @by_half_hour[half_hour].minutes += 1
