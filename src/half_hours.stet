@@ -12,8 +12,12 @@ pub fn of(at: Moment, local: Zone) -> HalfHour {
 
 // Those that any moment from `start` until just before `end` is in. One may be listed twice.
 pub fn during(start: Moment, end: Moment, local: Zone) -> List<HalfHour> {
+  claim are_reached(result, start, end, local)
+
   var found = List<HalfHour>(), at = start
   while at < end {
+    invariant start <= at and are_reached(found, start, min(at, end), local)
+
     found.push(of(at, local))
     at = lasts_until(at, local)
   }
@@ -21,8 +25,21 @@ pub fn during(start: Moment, end: Moment, local: Zone) -> List<HalfHour> {
   found
 }
 
+pub spec fn are_reached(found: [HalfHour], start: Moment, end: Moment, local: Zone) -> Bool {
+  (every at: Moment {
+    if start <= at < end { found.has(of(at, local)) }
+  })
+    and every half_hour in found {
+      any at: Moment { start <= at < end and of(at, local) == half_hour }
+    }
+}
+
 // When the half hour ends, or the clocks change if that's sooner.
 fn lasts_until(at: Moment, local: Zone) -> Moment {
+  claim every later: Moment {
+    if at <= later < result { of(later, local) == of(at, local) }
+  }
+
   end = at + (30m - 1us * local_micros(at, local).floor_mod(30m.micros()))
   if local.next_change(at) is some(change) { min(change, end) } else { end }
 }

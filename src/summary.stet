@@ -32,30 +32,18 @@ pub data Recurrence { first: Date, days: Int = 0 }
 
 pub fn Summary.new() -> Summary { Summary {} }
 
-pub spec fn Summary.minutes_of(self, room: Name) -> Int { @rooms.get(room)?.minutes else 0 }
-
 pub fn Summary.add_day(edit self, records: Records, local: Zone) {
-  // Each room gains exactly the short minutes of the day's own account.
   claim every room: Name {
-    @minutes_of(room)
-      == (old self).minutes_of(room)
-        + if Account.of(records).spells.get(room) is some(spells) {
-          account.minutes_in(spells)
-        } else {
-          0
-        }
+    @minutes_of(room) == (old self).minutes_of(room) + minutes_on(Account.of(records), room)
   }
+
+  claim @adds_lacks(old self, shortfall.by_half_hour(Account.of(records), local))
 
   found = Account.of(records)
   for name, spells in found.spells {
     invariant every room: Name {
       @minutes_of(room)
-        == (old self).minutes_of(room)
-          + if not _rest.has(room) and found.spells.get(room) is some(own) {
-            account.minutes_in(own)
-          } else {
-            0
-          }
+        == (old self).minutes_of(room) + if _rest.has(room) { 0 } else { minutes_on(found, room) }
     }
 
     @rooms.get_or_insert(name, RoomTotals {}).add_day(spells, records.day.date, local)
@@ -103,5 +91,25 @@ fn RoomTotals.add_day(edit self, spells: [Spell], date: Date, local: Zone) {
     @by_half_hour[half_hour].minutes += 1
     if not has_day[half_hour] { @by_half_hour[half_hour].weekdays[date.weekday() - 1] += 1 }
     has_day[half_hour] = true
+  }
+}
+
+// ## Only claims use these
+
+spec fn Summary.minutes_of(self, room: Name) -> Int { @rooms.get(room)?.minutes else 0 }
+
+fn minutes_on(found: Account, room: Name) -> Int {
+  account.minutes_in(found.spells.get(room) else return 0)
+}
+
+spec fn Summary.adds_lacks(self, before: Summary, lacks: [Lack]) -> Bool {
+  every half_hour, lack in lacks {
+    @still_lacking.get(half_hour) is some(now)
+      and before.still_lacking.get(half_hour) is some(was)
+      and now.figures == was.figures + (if lack.adults > 0 { [lack.adults] } else { [] })
+      and every name: Name {
+        now.qualifications.has(name)
+          == (was.qualifications.has(name) or lack.qualifications.has(name))
+      }
   }
 }
