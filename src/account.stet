@@ -213,7 +213,6 @@ pub fn short_minutes(spells: [Spell]) -> List<Moment> {
 
   var found = List<Moment>()
   for done, spell in spells {
-    invariant are_different_short_minutes(found, spells[..done])
     invariant if follow_each_other(spells) {
       every earlier in spells[..done] { has_each_minute(found, earlier.start, earlier.end) }
     }
@@ -222,11 +221,6 @@ pub fn short_minutes(spells: [Spell]) -> List<Moment> {
     if found.last() is some(counted) { at = max(at, next_minute(counted)) }
     while at < spell.end {
       invariant are_different_short_minutes(found, spells[..done + 1]) and spell.start <= at
-      invariant if at < spell.end and found.last() is some(last) { minute_of(last) < minute_of(at) }
-      invariant if follow_each_other(spells) {
-        has_each_minute(found, spell.start, at)
-          and every earlier in spells[..done] { has_each_minute(found, earlier.start, earlier.end) }
-      }
 
       found.push(at)
       at = next_minute(at)

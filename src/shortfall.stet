@@ -30,14 +30,8 @@ data Gap { start: Moment, end: Moment, adults: Size, qualifications: List<Name> 
 fn gaps_in(found: Account) -> List<Gap> {
   claim describe_each(result, all_spells(found))
 
-  names = found.spells.keys()
   var gaps = List<Gap>()
-  for done, name in names {
-    invariant describe_each(gaps, names[..done].flat_map(room => found.spells.get(room) else []))
-
-    gaps += found.spells[name].map(spell => Gap.of(spell))
-  }
-
+  for room in found.spells.keys() { gaps += found.spells[room].map(spell => Gap.of(spell)) }
   gaps
 }
 

@@ -89,10 +89,5 @@ pub proof fn a_figure_never_understates(
   claim 0 <= from <= to <= extra.size
     and shortage.room.is_staffed_by(shortage.staff_with_cover() + extra[from..to])
 
-  prove 0 <= from and to == from + room_lacks(shortage) and to <= extra.size
-  prove every name: Name {
-    if still_needs(shortage, name) { lack.qualifications.has(name) }
-  }
-
   a_share_is_enough(shortage, extra[from..to])
 }

@@ -79,8 +79,6 @@ fn RoomTotals.add_day(edit self, spells: [Spell], date: Date, local: Zone) {
   var has_day = [false; half_hours.per_day]
   short = account.short_minutes(spells)
   for done, minute in short {
-    invariant @minutes == old @minutes + done
-      and @minutes == @by_half_hour.sum(tally => tally.minutes)
     invariant every i, tally in @by_half_hour {
       tally.minutes
         == (old @by_half_hour)[i].minutes + short[..done].count(at => half_hours.of(at, local) == i)

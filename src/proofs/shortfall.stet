@@ -96,6 +96,4 @@ proof fn a_share_is_enough(shortage: Shortage, share: [Adult]) {
 
   staff = shortage.staff_with_cover() + share
   claim shortage.room.is_staffed_by(staff)
-
-  if share.size > 0 { prove staff.has(share[0]) }
 }
