@@ -1,6 +1,6 @@
 # Enough Adults in the Room
 
-A TCP server that collects a childcare centre's sign-ins from its door tablets, however late they come. It gives the coordinator a daily account of every minute in which a room was short of staff, and of who could have covered it.
+A TCP server that collects a childcare centre's sign-ins from its door tablets, however late they come. It gives the coordinator a daily account of every minute in which a room was short of staff, and of who could have covered it. A summary adds up weeks or months of those accounts, to mend the rota by.
 
 ## Running it
 
@@ -61,6 +61,26 @@ All the `cover` lines for one time can be followed together, across rooms. Where
 
 A room is *unattended* while it has children and no adult counts in it. Cover first gives one adult each to as many unattended rooms as it can. That comes before a qualification or a second adult for any room, even if fewer rooms end up fully covered. If they can't all have one, those that need more adults come first, then those with more children, and then the first by name.
 
+## A summary
+`SUMMARY from to` adds up the accounts of those days, including both. For the example, `SUMMARY 2027-01-04 2027-01-07` gives:
+
+```text
+OK 7
+Summary of 2027-01-04 to 2027-01-07
+babies: short in 20 minutes on 1 day, unattended in 20 minutes
+  10:00-10:30 20 minutes on 1 day (Thu 1)
+toddlers: never short
+Still lacking after cover:
+  10:00-10:30 1 adult on 1 day; with first-aid
+check: cy was never signed out (1 day, first 2027-01-07)
+```
+
+- **Each room's lines** count what really happened, before any cover, by half hour of the local clock. The brackets say how many of the days fell on each weekday. When the clocks go back, both passes of a half hour share a line.
+- **What's still lacking** supposes that every suggestion was followed, partial ones too. A room that's still short lacks its missing adults, or one if it lacks only qualifications. A day's figure is the most that all rooms together lacked at one moment of the half hour, and the line says on how many days each figure came up. It ends with the qualifications that were missing on any of them.
+- **Read the checks first,** since one forgotten sign-out can swamp the figures.
+
+If `to` is today or later, the summary stops at the present. It's refused with `ERR bad_range` if `from` is after `to` or they span more than 366 days, then with `ERR future` if `from` hasn't begun, and then with `ERR no_ratios` if a day has none.
+
 ## The protocol
 A request is a line of words, of up to 1,024 bytes. The first has to be `AUTH tablet TOKEN` or `AUTH coordinator TOKEN`. A time is in RFC 3339 with its offset, and a date is `YYYY-MM-DD`. A name is 1 to 64 ASCII letters, digits, dots, dashes or underscores, and its case is ignored.
 
@@ -81,6 +101,7 @@ A request is a line of words, of up to 1,024 bytes. The first has to be `AUTH ta
 | `FORGET name` | Removes a person who was entered by mistake, for past days too. Their events stay |
 | `VOID event` | Strikes out a wrong event for good, as in `VOID LEAVE 2027-01-07T16:00:00Z kit` |
 | `ACCOUNT date` | The day's account |
+| `SUMMARY from to` | A summary of up to 366 days' accounts |
 | `WHO time` | Who counted in which room |
 | `EVENTS date` | The day's events |
 | `SETUP date` | The ratios, rooms and people that apply on that day |
@@ -113,6 +134,11 @@ The server takes a tablet's times on trust. So a wrong clock gives a wrong accou
 - A cover is marked complete if, and only if, its room then has enough.
 - Once they're followed, nobody else could be spared who would help a room that's still short.
 
+**A summary,** as each day's account is added to it, before it's put into words (src/summary.stet and src/shortfall_rules.stet):
+- A room gains exactly the short minutes of that account, and its half hours add up to its total. In both, a minute counts once if any part of it was short, and not otherwise.
+- The day's figure for a half hour is the most that the centre lacked after cover at any moment in it. The qualifications named are just those that were still missing.
+- That many more adults, each holding those qualifications, could with the suggested cover have left no room short. They may have to change rooms within the half hour.
+
 **Writes,** for every request:
 - No write removes or alters a saved event, or brings a void one back. That's also checked at each write.
 - An event is added or voided when a request asks for that, and not otherwise. Which events are saved, and which are void, doesn't depend on the order of the accepted requests, or on repeats.
@@ -128,12 +154,15 @@ The proofs take the store library on trust, and don't show that a request never 
 
 ## What's only tested or checked
 - **Before the account's proof:** reading a line, finding a day's bounds and its events, leaving out the void ones, finding each person's last earlier events, choosing the dated entries, and counting a child's months. That the events found are in order and within the day is checked on every account.
-- **After it:** the words, times and counts of minutes that the coordinator reads, the `check` lines, and that a room which was never short is listed.
+- **After it:** the words, times and numbers that the coordinator reads, the `check` lines, and that a room which was never short is listed.
 - Both are tested on random days, whose whole account is compared line for line with a slow model's. The days have fractions of a second, voids, birthdays, changed and forgotten entries, and clock changes in several zones, and some are still going on. `WHO` and `EVENTS` are compared too, and some days go through the real server and a power failure.
-- That the whole text is the same in any arrival order, down to the choice among spare adults, is tested on those days.
+- **In a summary:** which days it takes, its refusals, which half hour the local clock shows at a moment, the unattended minutes, the counts of days and weekdays, the checks and the words. Summaries of up to a week around the random days are compared line for line with a slow model's.
+- That the whole text of an account or a summary is the same in any arrival order, down to the choice among spare adults, is tested on those days.
 - Other tests cover tokens, that a command is given the store's own data and clock, `SETUP`, sending the replies, callers who act at once, and that a confirmed event survives crashes and disk faults.
 - Random small centres are compared with every way of moving their adults. That tests that as many unattended rooms get an adult as can, that each suggested adult makes up something more, and that a room only goes without full cover if another room would have to lose by it.
 
 The search for full cover does a fixed amount of work for each moment, and is skipped if the rooms need more than 64 different qualifications. So where many rooms are short at once, it can still give a `partial cover` or none when another choice would have been enough. The search for the adults whom a room has to keep has the same limit on work, and skips a room that needs more than 64. So a room that needs many qualifications can lend to fewer unattended rooms than it might have.
 
 The account of 40 rooms and 10,000 events takes about a second (test/busy_day.py), or about five if half of the rooms are short all day (test/short_staffed_day.py). The limit on a read's memory is tested in test/flooded_day.py.
+
+A summary is one read, and takes about as long as its accounts together. A year of four rooms and 200 events a day takes two or three seconds and under 50 MB (test/busy_year.py). A year of 40 rooms and 2,000 events a day takes about the whole minute, so if a large centre gets `ERR too_big`, ask for fewer days.
