@@ -15,12 +15,19 @@ None.
 9. A child's date of birth never changes unless the coordinator has first asked to forget that child.
 10. A room's short minutes in a summary are exactly those of the daily accounts, and its half hours add up to them.
 11. A day's figure in a summary never understates: that many more adults, each holding the qualifications named, could with the suggested cover have left no room short in that half hour.
+12. Nobody staffs a room, or is offered as cover, after they're taken to have left.
+13. A closing time changes nothing about who counts before it, or about a day that has none.
 
 ## Other rules
 - The coordinator chooses among the three rules for mixed ages.
 - One holder of each of a room's qualifications is enough, and every adult counts toward the ratio.
 - A child who isn't signed out carries over to later days, until someone sends the missing departure.
-- An adult who isn't signed out counts until midnight, so night staff have to tap in again then.
+- An adult whose last event of the day is before closing, and leaves them signed in, is taken to have left at closing. A break leaves them signed in, and so does a `LEAVE` that shares its instant with another of their events.
+- Any other adult who isn't signed out counts until midnight, so night staff have to tap in again then.
+- Only an adult who is entered for the day is ever taken to have left, because of rule 2.
+- An event at or after closing shows that its adult was there late as soon as it's saved, even if it's still a few minutes ahead of the server's clock.
+- Today's account says who is taken to have left from the very instant of closing.
+- If the clocks skip from before the closing time straight into the next day, nobody is taken to have left that day. `SETUP` still shows the entry.
 - A person's latest event decides where they are, so a `MOVE` also ends a break, and counts without an `ARRIVE`.
 - If a person's events at one instant disagree, a child counts in each room that's named, and an adult in none, until their next event.
 - A child's `BREAK` is ignored.
