@@ -147,6 +147,7 @@ test "a tablet can only send events" {
       "SUMMARY 2027-01-05 2027-01-04",
       "SETUP 2027-01-07",
       "RATIOS 2027-01-01 weighted 0:40",
+      "CLOSING 2027-01-01 none",
       "ROOM 2027-01-01 red",
       "ADULT 2027-01-01 ann",
       "CHILD kit 2025-01-01",
@@ -214,6 +215,29 @@ test "a summary that's refused leaves the connection open" {
     }
 
     expect replies.lines()[7].starts_with("Summary of 2027-01-04 to 2027-03-01, until 10:00")
+  })
+}
+
+test "a closing time that's refused changes nothing, and leaves the connection open" {
+  with_server(() => {
+    expect ask("CLOSING 2026-10-01 18:00") == "OK"
+    replies = ask("""
+      CLOSING 2027-01-04 00:00
+      CLOSING 2027-01-04 24:00
+      CLOSING 2027-01-04 6:00
+      CLOSING 2027-01-04 18:60
+      CLOSING 2027-01-04 18:00:00
+      CLOSING 2027-02-30 18:00
+      CLOSING 2027-01-04
+      """)
+    for reply in replies.lines()[..5] {
+      expect reply == "ERR bad_time write a closing time as HH:MM, from 00:01 to 23:59, or as none"
+    }
+
+    expect replies.lines()[5].starts_with("ERR bad_date ")
+    expect replies.lines()[6].starts_with("ERR arguments ")
+    expect send("door", "CLOSING 2027-01-04 17:00").starts_with("ERR forbidden ")
+    expect ask("SETUP 2027-01-04") == "OK 1\nclosing 18:00"
   })
 }
 

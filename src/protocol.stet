@@ -1,5 +1,6 @@
 // Parses a line into a request. README.md lists the commands.
 import time
+import ./closing { ClosingTime }
 import ./events { Action, Event }
 import ./names { Name }
 import ./ratios { Band, MixedAges, Ratio, Ratios }
@@ -35,7 +36,8 @@ pub fn parse(line: [u8]) -> Request {
     ["ACCOUNT", date] => :query(:account(parse_date(date)))
     ["SUMMARY", from, to] => :query(:summary(parse_date(from), parse_date(to)))
     ["VOID", _, ..] => :command(:void(parse_event(words[1..])))
-    ["RATIOS" | "ROOM" | "ADULT" | "CHILD" | "FORGET", ..] => :command(:enter(parse_entry(words)))
+    ["RATIOS" | "CLOSING" | "ROOM" | "ADULT" | "CHILD" | "FORGET", ..] =>
+      :command(:enter(parse_entry(words)))
     ["EVENTS" | "SETUP" | "WHO" | "ACCOUNT" | "SUMMARY" | "VOID", ..] => fail Rejection.arguments
     else => :command(:record(parse_event(words)))
   }
@@ -44,6 +46,8 @@ pub fn parse(line: [u8]) -> Request {
 fn parse_entry(words: [Str]) -> Entry {
   match words {
     ["RATIOS", from, rule, ..] => :ratios(parse_date(from), parse_ratios(rule, words[3..]))
+    ["CLOSING", from, "none"] => :closing(parse_date(from), none)
+    ["CLOSING", from, at] => :closing(parse_date(from), parse_closing_time(at))
     ["ROOM", from, name, ..] => :room(parse_date(from), parse_name(name), parse_names(words[3..]))
     ["ADULT", from, name, ..] => :adult(parse_date(from), parse_name(name), parse_names(words[3..]))
     ["CHILD", name, born] => :child(parse_name(name), parse_date(born))
@@ -66,6 +70,12 @@ fn parse_band(word: Str) -> Band? {
     from_months: try Size.of(try months.parse_digits(10)),
     ratio: try Ratio.of(try (try children).parse_digits(10)),
   }
+}
+
+fn parse_closing_time(word: Str) -> ClosingTime {
+  if word.size != "HH:MM".size or word == "00:00" { fail Rejection.bad_closing }
+  clock = time.TimeOfDay.parse(word) else fail Rejection.bad_closing
+  ClosingTime { hour: clock.hour, minute: clock.minute }
 }
 
 fn parse_event(words: [Str]) -> Event {

@@ -22,3 +22,9 @@ test "a line that can't be read is told why" {
   expect parse("LEAVE 0000-01-01T00:00:00+01:00 ann") fails :bad_time
   expect parse("LEAVE 2027-01-07T08:30:00Z a/b") fails :bad_name
 }
+
+test "a closing time is two digits, a colon and two more, or else none" {
+  at = each("+6:00", "-0:01", "18:0", "018:0", "18.00", "1800", "6pm", "18:00Z", "é:00", "NONE")
+  expect parse("CLOSING 2027-01-04 {at}") fails :bad_closing
+  expect parse(each("CLOSING", "CLOSING 2027-01-04 18:00 none")) fails :arguments
+}

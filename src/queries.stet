@@ -72,6 +72,10 @@ fn setup_lines(setup: Setup) -> List<Text> {
     lines.push("ratios {ratios.mixed_ages.name} {bands.join(" ")}")
   }
 
+  if setup.closing is some(at) {
+    lines.push("closing {at.hour.zero_pad(2)}:{at.minute.zero_pad(2)}")
+  }
+
   for name, needs in setup.rooms { lines.push("room {name} {needs.join(" ")}".trim_end()) }
   for name, holds in setup.adults { lines.push("adult {name} {holds.join(" ")}".trim_end()) }
   for name, born in setup.children { lines.push("child {name} {born}") }

@@ -1,7 +1,8 @@
-// What the coordinator has entered. Ratios and qualifications apply from a date, so that a new rule
-// or a lapsed certificate doesn't rewrite the accounts of earlier days.
+// What the coordinator has entered. Ratios, closing times and qualifications apply from a date, so
+// that a new rule or a lapsed certificate doesn't rewrite the accounts of earlier days.
 import time { Date }
 import server/store
+import ./closing { ClosingTime }
 import ./names { Name }
 import ./ratios { Ratios }
 import ./rejection { Rejection }
@@ -9,6 +10,7 @@ import ./whereabouts { Kind }
 
 pub type Entry =
   | ratios(from: Date, ratios: Ratios)
+  | closing(from: Date, at: ClosingTime?)
   | room(from: Date, name: Name, needs: List<Name>)
   | adult(from: Date, name: Name, holds: List<Name>)
   | child(name: Name, born: Date)
@@ -17,6 +19,7 @@ pub type Entry =
 // The entries that apply on one day. Each map is in order of name.
 pub data Setup {
   ratios: Ratios?,
+  closing: ClosingTime?,
   rooms: Map<Name, List<Name>>,   // the qualifications that each needs
   adults: Map<Name, List<Name>>,  // the qualifications that each holds
   children: Map<Name, Date>,      // when each was born
@@ -27,6 +30,7 @@ pub fn Setup.kind_of(self, person: Name) -> Kind {
   if @adults.has(person) { :adult } else { :child }
 }
 
+data Closing { at: ClosingTime? }
 data Qualifications { names: List<Name> }
 data Child { born: Date }
 
@@ -34,6 +38,7 @@ type QualificationHistory = store.Table<(Name, Date), Qualifications>
 
 pub type Register {
   ratios: store.Table<Date, Ratios> = store.Table(),
+  closings: store.Table<Date, Closing> = store.Table(),
   rooms: QualificationHistory = store.Table(),
   adults: QualificationHistory = store.Table(),
   children: store.Table<Name, Child> = store.Table(),
@@ -73,6 +78,7 @@ pub fn Register.enter(edit self, entry: Entry) {
 
   match entry {
     :ratios(from, ratios) => @ratios.put(from, ratios)
+    :closing(from, at) => @closings.put(from, Closing { at })
     :room(from, name, needs) => @rooms.put((name, from), Qualifications { names: needs })
     :adult(from, name, holds) => {
       if @children.has(name) { fail Rejection.name_taken }
@@ -92,8 +98,10 @@ pub fn Register.enter(edit self, entry: Entry) {
 
 pub fn Register.on(self, date: Date) -> Setup {
   var latest_ratios = @ratios.all().through(date).reversed()
+  var latest_closings = @closings.all().through(date).reversed()
   Setup {
     ratios: latest_ratios.next()?.value(),
+    closing: latest_closings.next()?.value().at,
     rooms: in_force(@rooms, date),
     adults: in_force(@adults, date),
     children: Map.of_pairs(@children.all().map(row => (row.key(), row.value().born))),

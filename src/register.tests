@@ -51,3 +51,27 @@ test "the store's rule lets a child be added or forgotten, but not given another
   enter(edit state, "CHILD b1 2023-03-01")
   expect not state.register.keeps_births_of(before.register)
 }
+
+test "a closing time applies until a later entry, and replaces one with the same date" {
+  var state = State {}
+  enter(edit state, """
+    CLOSING 2027-01-05 17:00
+    CLOSING 2027-01-04 16:00
+    CLOSING 2027-01-04 none
+    CLOSING 2026-10-01 18:00
+    ROOM 2027-01-06 red
+    RATIOS 2027-01-06 weighted 0:4
+    """)
+  expect send(edit state, "SETUP 2026-09-30") == "OK 0"
+  expect send(edit state, "SETUP 2027-01-03") == "OK 1\nclosing 18:00"
+  expect send(edit state, "SETUP 2027-01-04") == "OK 0"
+  expect send(edit state, "SETUP 2027-01-06")
+    == "OK 3\nratios weighted 0:4\nclosing 17:00\nroom red"
+}
+
+test "a closing time reads back as it was written" {
+  var state = State {}
+  at = each("00:01", "01:00", "09:05", "23:59")
+  enter(edit state, "CLOSING 2027-01-04 {at}")
+  expect send(edit state, "SETUP 2027-01-04") == "OK 1\nclosing {at}"
+}

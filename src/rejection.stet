@@ -7,6 +7,7 @@ pub table Rejection | ends_connection: Bool | explanation: Str {
   arguments         | false                 | "the command has too few or too many words"
   bad_name          | false                 | "a name is 1 to 64 ASCII letters, digits, dots, dashes or underscores"
   bad_time          | false                 | "write a time as 2027-01-07T08:30:00Z or 2027-01-07T09:30:00+01:00"
+  bad_closing       | false                 | "write a closing time as HH:MM, from 00:01 to 23:59, or as none"
   bad_date          | false                 | "write a date as 2027-01-07"
   bad_range         | false                 | "give the first date and then the last, spanning at most 366 days"
   bad_ratios        | false                 | "give a rule, then MONTHS:CHILDREN (1 to 40) from 0 months"
@@ -20,7 +21,12 @@ pub table Rejection | ends_connection: Bool | explanation: Str {
 }
 
 pub fn Rejection.reply(self) -> Text {
-  // A client gets one word for a name that's taken, whoever has it.
-  word = if self is :child_exists { Rejection.name_taken.name } else { @name }
+  // A client gets one word for a name that's taken, whoever has it, and one for any wrong time.
+  word = match self {
+    :child_exists => Rejection.name_taken.name
+    :bad_closing => Rejection.bad_time.name
+    else => @name
+  }
+
   "ERR {word} {@explanation}\n"
 }
