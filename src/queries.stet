@@ -3,6 +3,7 @@ import time { Date }
 import zone { Zone }
 import ./account { Records }
 import ./attendance { Attendance }
+import ./closing
 import ./days { Day }
 import ./event_log { Logged }
 import ./protocol { Query }
@@ -21,7 +22,7 @@ pub fn run(state: State, query: Query, local: Zone, now: Moment) -> Text {
   lines = match query {
     :events(date) => state.log.logged(Day.of(date, local)).map(logged => event_line(logged))
     :setup(date) => setup_lines(state.register.on(date))
-    :who(at) => who_lines(state, Day.of(local.to_local(at).date, local), at)
+    :who(at) => who_lines(state, at, local)
     :account(date) => report.lines(records_of(state, Day.of(date, local), now), local)
     :summary(from, to) => summary_lines(state, from, to, local, now)
   }
@@ -82,10 +83,12 @@ fn setup_lines(setup: Setup) -> List<Text> {
   lines
 }
 
-fn who_lines(state: State, day: Day, at: Moment) -> List<Text> {
+fn who_lines(state: State, at: Moment, local: Zone) -> List<Text> {
+  day = Day.of(local.to_local(at).date, local)
   setup = state.register.on(day.date)
   var present = Attendance.at_midnight(setup, state.log.last_before(day))
-  for event in state.log.during(day) {
+  logged = state.log.during(day)
+  for event in logged + closing.guess_departures(logged, setup, day, local) {
     if event.at <= at { present.observe(setup, event) }
   }
 
