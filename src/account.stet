@@ -18,7 +18,11 @@ pub data Records {
   ratios: Ratios,
   earlier: List<Event>,  // each person's last events before the day
   events: List<Event>,   // from the day's start to just before `until`, in order of time
-} where earlier.all(event => event.at < day.start) and are_in_order(events, day.start, until)
+  guessed: List<Event>,  // the departures that are supposed at closing, if that's come by `until`
+}
+  where earlier.all(event => event.at < day.start)
+    and are_in_order(events, day.start, until)
+    and guessed.all(event => day.start <= event.at <= until and setup.adults.has(event.person))
 
 fn are_in_order(events: [Event], start: Moment, until: Moment) -> Bool {
   events.all(event => start <= event.at < until)
@@ -41,8 +45,9 @@ pub fn Account.of(records: Records) -> Account {
   proof counts_are_places(records, present)
 
   var account = Account {}, since = records.day.start
-  instants = records.events.chunks_by(event => event.at)
-  proof instants_are_in_order(records.events)
+  timeline = (records.events + records.guessed).sorted_by(event => event.at)
+  instants = timeline.chunks_by(event => event.at)
+  proof instants_are_in_order(timeline)
   for done, simultaneous in instants {
     invariant present.agrees_with(records.setup)
     invariant records.has_current(rooms_now, present.seen)
@@ -51,7 +56,7 @@ pub fn Account.of(records: Records) -> Account {
     invariant since == if done == 0 { records.day.start } else { instants[done - 1][0].at }
 
     at = simultaneous[0].at
-    prove records.events.has(simultaneous[0])
+    prove timeline.has(simultaneous[0])
     prove since <= at
     if since < at {
       proof rooms_stay_as_they_are(records, rooms_now, present.seen, instants, done, since, at)

@@ -106,8 +106,9 @@ fn Sample.is_short(self, room: Int, people: [Int]) -> Bool {
 // ## The comparisons
 
 fn Sample.account(self) -> Account {
-  day = Day.of(sample_date, zone.Zone.new_utc())
-  Account.of(queries.records_of(state_after(@lines()), day, day.end))
+  utc = zone.Zone.new_utc()
+  day = Day.of(sample_date, utc)
+  Account.of(queries.records_of(state_after(@lines()), day, utc, day.end))
 }
 
 fn Account.at(self, room: Int, minute: Int) -> Shortage? {

@@ -13,6 +13,7 @@ pub type Doubt =
   | conflict(person: Name, kind: Kind, at: Moment)
   | no_arrival(person: Name, at: Moment)
   | no_departure(person: Name)
+  | taken_to_have_left(adult: Name, at: Moment)
 
 // Returns those about rooms and then those about people, each in order of name.
 pub fn find(records: Records) -> List<Doubt> {
@@ -66,6 +67,11 @@ fn about_person(
     is_signed_in = actions.any(action => action is not :leave)
   }
 
-  if is_signed_in and records.until == records.day.end { found.push(:no_departure(person)) }
+  if records.guessed.first_where(event => event.person == person) is some(departure) {
+    found.push(:taken_to_have_left(person, departure.at))
+  } else if is_signed_in and records.until == records.day.end {
+    found.push(:no_departure(person))
+  }
+
   found
 }

@@ -218,6 +218,29 @@ test "a summary that's refused leaves the connection open" {
   })
 }
 
+test "a closing time gives the same answers after a restart" {
+  with_server(() => {
+    replies = ask("""
+      RATIOS 2026-10-01 strictest 0:3 24:5 36:8
+      CLOSING 2026-10-01 18:00
+      ADULT 2026-10-01 ann
+      ARRIVE 2027-01-04T09:00:00+01:00 ann red
+      ARRIVE 2027-01-04T09:00:00+01:00 kit red
+      LEAVE 2027-01-04T18:30:00+01:00 kit
+      """)
+    expect replies == "OK\n".repeat(6).trim_end()
+    reads = "ACCOUNT 2027-01-04\nWHO 2027-01-04T18:00:00+01:00\nEVENTS 2027-01-04"
+    before = ask(reads)
+    expect before.contains("SHORT 18:00-18:30 (30 minutes)")
+
+    power_loss()
+    start([])
+    expect ask(reads) == before
+    expect send("door", "LEAVE 2027-01-04T18:20:00+01:00 ann") == "OK"
+    expect ask(reads).contains("SHORT 18:20-18:30 (10 minutes)")
+  })
+}
+
 test "a closing time that's refused changes nothing, and leaves the connection open" {
   with_server(() => {
     expect ask("CLOSING 2026-10-01 18:00") == "OK"

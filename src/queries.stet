@@ -23,7 +23,7 @@ pub fn run(state: State, query: Query, local: Zone, now: Moment) -> Text {
     :events(date) => state.log.logged(Day.of(date, local)).map(logged => event_line(logged))
     :setup(date) => setup_lines(state.register.on(date))
     :who(at) => who_lines(state, at, local)
-    :account(date) => report.lines(records_of(state, Day.of(date, local), now), local)
+    :account(date) => report.lines(records_of(state, Day.of(date, local), local, now), local)
     :summary(from, to) => summary_lines(state, from, to, local, now)
   }
 
@@ -32,17 +32,20 @@ pub fn run(state: State, query: Query, local: Zone, now: Moment) -> Text {
   reply
 }
 
-pub fn records_of(state: State, day: Day, now: Moment) -> Records {
+pub fn records_of(state: State, day: Day, local: Zone, now: Moment) -> Records {
   if day.start >= now { fail Rejection.future }
   setup = state.register.on(day.date)
   ratios = setup.ratios else fail Rejection.no_ratios
+  logged = state.log.during(day)
+  guessed = closing.guess_departures(logged, setup, day, local)
   Records {
     day,
     until: min(day.end, now),
     setup,
     ratios,
     earlier: state.log.last_before(day),
-    events: state.log.during(day).filter(event => event.at < now),
+    events: logged.filter(event => event.at < now),
+    guessed: guessed.filter(event => event.at <= now),
   }
 }
 
@@ -55,7 +58,7 @@ fn summary_lines(state: State, from: Date, to: Date, local: Zone, now: Moment) -
     day = Day.of(date, local)
 
     // At the instant of midnight, today has no account yet.
-    if day.start < now { found.add_day(records_of(state, day, now), local) }
+    if day.start < now { found.add_day(records_of(state, day, local, now), local) }
     if now < day.end { break }
   }
 

@@ -121,6 +121,8 @@ fn explain(doubt: Doubt, clock: WallClock) -> Text {
     :no_arrival(person, at) =>
       "{person} has an event at {clock.show(at)} without having been signed in"
     :no_departure(person) => "{person} was never signed out"
+    :taken_to_have_left(adult, at) =>
+      "{adult} was never signed out, and is taken to have left at {clock.show(at)}"
   }
 }
 
