@@ -9,6 +9,7 @@ pub data Model {
   until: Moment,
   rule: Text = "",
   bands: List<(Int, Int)> = [],
+  closing: Moment? = none,
   rooms: Map<Text, List<Text>> = Map(),
   adults: Map<Text, List<Text>> = Map(),
   births: Map<Text, Date> = Map(),
@@ -34,6 +35,7 @@ pub fn Model.of(day: SampleDay) -> Model {
     if date_of(step) is some(from) and from > day.calendar.date { continue }
     match step {
       :ratios(_, rule, bands) => (model.rule, model.bands) = (rule, bands)
+      :closing(_, at) => model.closing = if at == "none" { none } else { model.first_shown(at) }
       :room(_, name, needs) => model.rooms[name] = needs
       :adult(_, name, holds) => model.adults[name] = holds
       :child(name, born) => model.births[name] = born
@@ -54,7 +56,11 @@ pub fn reuses_a_name(step: sample_days.Step, earlier: [sample_days.Step]) -> Boo
 }
 
 fn date_of(step: sample_days.Step) -> Date? {
-  if step is :ratios(from, _, _) | :room(from, _, _) | :adult(from, _, _) { from } else { none }
+  if step is :ratios(from, _, _) | :closing(from, _) | :room(from, _, _) | :adult(from, _, _) {
+    from
+  } else {
+    none
+  }
 }
 
 pub fn everyone() -> List<Text> { (sample_days.adult_names + sample_days.child_names).sorted() }
@@ -70,12 +76,21 @@ pub fn Model.last_taps(self, person: Text, at: Moment) -> List<Tap> {
   own.filter(tap => own.all(other => other.at <= tap.at))
 }
 
+// When a person is taken to have left, if they're an adult whose sign-out looks forgotten.
+pub fn Model.taken_to_leave(self, person: Text) -> Moment? {
+  closing = try @closing
+  last = @last_taps(person, @calendar.end - 1us)
+  is_forgotten = last.all(tap => tap.at < closing) and last.any(tap => tap.verb is not :leave)
+  if @adults.has(person) and is_forgotten { closing } else { none }
+}
+
 // The people in a room, each in order of name.
 pub data Group { room: Text, children: List<Text>, adults: List<Text> }
 
 pub fn Model.group_in(self, room: Text, at: Moment) -> Group {
   var group = Group { room, children: [], adults: [] }
   for person in everyone() {
+    if @taken_to_leave(person) is some(left) and left <= at { continue }
     last = @last_taps(person, at)
     here = last.count(tap => tap.room == room)
     if here > 0 and not @adults.has(person) { group.children.push(person) }
@@ -102,7 +117,9 @@ pub fn Model.was_used(self, room: Text) -> Bool {
 
 // The moments at which anything can change, from the day's start to the account's end.
 pub fn Model.cuts(self) -> List<Moment> {
-  inside = @taps.map(tap => tap.at).filter(at => @calendar.start < at < @until)
+  var times = @taps.map(tap => tap.at)
+  if @closing is some(at) { times.push(at) }
+  inside = times.filter(at => @calendar.start < at < @until)
   Set.of(inside + [@calendar.start, @until]).keys().sorted()
 }
 
@@ -189,6 +206,17 @@ pub fn Model.show(self, at: Moment) -> Text {
   }
 
   text
+}
+
+// Watches the clock all day, until it shows a time such as 18:00, or a later one.
+fn Model.first_shown(self, clock: Str) -> Moment? {
+  var minute = @calendar.start
+  while minute < @calendar.end {
+    if @show(minute)[..5] >= clock { return minute }
+    minute += 1m
+  }
+
+  none
 }
 
 // How many of the day's minutes have a part in any of these spans.

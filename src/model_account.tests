@@ -224,7 +224,9 @@ fn checks_on(expected: Model, person: Text) -> List<Text> {
   }
 
   day_end = expected.calendar.end
-  if expected.until == day_end and is_signed_in_before(expected, person, day_end) {
+  if expected.taken_to_leave(person) is some(left) and left <= expected.until {
+    found.push("{person} was never signed out, and is taken to have left at {expected.show(left)}")
+  } else if expected.until == day_end and is_signed_in_before(expected, person, day_end) {
     found.push("{person} was never signed out")
   }
 

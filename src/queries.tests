@@ -57,6 +57,27 @@ test "WHO lists the people whom the model puts in each room" (seed: Int) {
   }
 }
 
+test "a closing time only ever takes adults away, and none before it or on a day that has none" (
+  seed: Int,
+) {
+  var rng = random.new(seed)
+  day = SampleDay.draw(edit rng)
+  (closed, expected) = (state_after(day.steps, day.now), Model.of(day))
+  open = state_after(day.steps.filter(step => step is not :closing(_, _)), day.now)
+  closes = expected.closing else day.calendar.end
+  for at in expected.cuts().filter(at => at < day.calendar.end) {
+    who = "WHO {time.Timestamp.of(at)}"
+    (kept, everyone) = (ask(closed, day, who), ask(open, day, who))
+    expect kept
+      == everyone.filter(line => at < closes or line.contains(" child ") or kept.has(line))
+  }
+
+  whole_day = "ACCOUNT {day.calendar.date}"
+  if expected.closing is none or day.now < closes {
+    expect ask(closed, day, whole_day) == ask(open, day, whole_day)
+  }
+}
+
 test "EVENTS lists each of the day's events once, in order, and marks the void ones" (seed: Int) {
   var rng = random.new(seed)
   day = SampleDay.draw(edit rng)
@@ -129,7 +150,7 @@ test "every answer is the same in any order of arrival, and with repeats" (seed:
 
 test "the sample days lead to every kind of line" {
   var accounts = ""
-  for seed in 0..200 {
+  for seed in 0..500 {
     var rng = random.new(seed)
     day = SampleDay.draw(edit rng)
     accounts.add(
@@ -157,7 +178,8 @@ test "the sample days lead to every kind of line" {
     "counts in no room",
     "counts in each room",
     "without having been",
-    "never signed out",
+    "never signed out\n",
+    "is taken to have left at ",
   ] {
     expect accounts.contains(words)
   }

@@ -3,6 +3,7 @@
 // change.
 import random { Rng }
 import time { Date }
+import zone
 
 // The offsets are in minutes. If the clocks don't change, `change` is just some time in the day.
 pub data Calendar {
@@ -66,6 +67,7 @@ pub type Step =
   | tap(Tap)
   | void(Tap)
   | ratios(from: Date, rule: Text, bands: List<(Int, Int)>)
+  | closing(from: Date, at: Text)
   | room(from: Date, name: Text, needs: List<Text>)
   | adult(from: Date, name: Text, holds: List<Text>)
   | child(name: Text, born: Date)
@@ -113,6 +115,10 @@ pub fn SampleDay.draw(edit rng: Rng) -> SampleDay {
     }
   }
 
+  for _ in 0..rng.below(4) {
+    steps.insert(rng.below(steps.size + 1), draw_closing(edit rng, calendar, instants))
+  }
+
   SampleDay { calendar, now, steps }
 }
 
@@ -147,6 +153,15 @@ fn draw_entry(edit rng: Rng, date: Date) -> Step {
     3 => :child(pick(edit rng, child_names), draw_birth(edit rng, date))
     else => :forget(pick(edit rng, adult_names + child_names))
   }
+}
+
+// The time is near that of some events, by either offset, so the clocks may skip it or repeat it.
+fn draw_closing(edit rng: Rng, calendar: Calendar, instants: [Moment]) -> Step {
+  from = shifted(calendar.date, pick(edit rng, [-400, -1, 0, 0, 1]))
+  near = pick(edit rng, instants) + pick(edit rng, [-1m, 0s, 0s, 1m, 10m])
+  offset = pick(edit rng, [calendar.offsets.0, calendar.offsets.1])
+  at = zone.format("%H:%M", near + 1m * offset)
+  :closing(from, if at == "00:00" { "none" } else { at })
 }
 
 // The youngest don't always have the strictest ratio.
@@ -190,6 +205,7 @@ pub fn Step.line(self) -> Text {
     :void(tap) => "VOID {tap.line()}"
     :ratios(from, rule, bands) =>
       "RATIOS {from} {rule} {bands.map(((months, ratio)) => "{months}:{ratio}").join(" ")}"
+    :closing(from, at) => "CLOSING {from} {at}"
     :room(from, name, needs) => "ROOM {from} {name} {needs.join(" ")}"
     :adult(from, name, holds) => "ADULT {from} {name} {holds.join(" ")}"
     :child(name, born) => "CHILD {name} {born}"
