@@ -2,7 +2,8 @@
 """Runs the built server at a large centre's size: 40 rooms, 120 adults and 640 children.
 
 Forty connections send one tablet's whole daily quota at once, in a shuffled order. The server is
-then killed, and has to give the same account after a restart.
+then killed, and has to give the same account after a restart. Last, every adult's sign-out is
+voided, and the centre closes before the children leave.
 """
 import random
 import time
@@ -58,5 +59,15 @@ assert sorted(headings) == sorted(f"room{n}: short in 30 minutes" for n in range
 with running_server() as server:
     assert send("coordinator", [f"ACCOUNT {DATE}"]) == account
     assert sorted(send("coordinator", [f"EVENTS {DATE}"])[1:]) == sorted(events)
+
+    sign_outs = [line for line in events if line.startswith("LEAVE") and " adult" in line]
+    save_all("coordinator", [f"CLOSING {DATE} 16:00"] + [f"VOID {line}" for line in sign_outs])
+    began = time.monotonic()
+    closed = send("coordinator", [f"ACCOUNT {DATE}"])
+    print(f"with a closing time, the account took {time.monotonic() - began:.1f} s")
+    assert sum(line.startswith("  SHORT 16:00-17:") for line in closed) == ROOMS
+    assert sum(line.endswith(" is taken to have left at 16:00") for line in closed) == 3 * ROOMS
+    assert send("coordinator", [f"WHO {at(16, 0)}"])[0] == f"OK {16 * ROOMS}"
+
     server.terminate()
     assert server.wait(20) == 0
