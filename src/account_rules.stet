@@ -46,7 +46,7 @@ pub spec fn Account.shows(self, shortage: Shortage, at: Moment) -> Bool {
 // The events that decide where people are at a moment of the day.
 pub spec fn Records.history_at(self, at: Moment) -> [Event] {
   @earlier.filter(event => attendance.is_carried_over(event.person, @setup, @earlier))
-    + @events.filter(event => event.at <= at)
+    + (@events + @guessed).filter(event => event.at <= at)
 }
 
 pub spec fn Records.places(self, person: Name, room: Name, history: [Event]) -> Bool {

@@ -136,7 +136,7 @@ proof fn rooms_stay_as_they_are(
   end: Moment,
 ) {
   require records.has_current(rooms_now, history)
-  require are_instants_of(instants, records.events), 0 <= done <= instants.size
+  require are_instants_of(instants, records.events + records.guessed), 0 <= done <= instants.size
   require records.has_replayed(history, instants[..done])
   require done == 0 or instants[done - 1][0].at <= start
   require done == instants.size or end <= instants[done][0].at
