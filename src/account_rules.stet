@@ -1,6 +1,8 @@
 // What `Account.of` has to find, given the records. Only claims use these.
 part of account
 
+import zone { Zone }
+import ./closing
 import ./whereabouts
 
 // The account is right at each moment from the start of the day, and shows nothing at other times.
@@ -184,5 +186,80 @@ pub proof fn a_child_counts_until_signed_out(
     }
   } by {
     prove records.describes(room, records.history_at(at))
+  }
+}
+
+// ## What a closing time changes
+
+// Given all of the day's events, the records have those so far, and guess just the right
+// departures.
+pub spec fn Records.are_drawn_from(self, logged: [Event], local: Zone) -> Bool {
+  every event: Event {
+    @events.has(event) == (logged.has(event) and event.at < @until)
+      and @guessed.has(event)
+        == (event.action is :leave
+          and event.at <= @until
+          and closing.is_taken_to_leave(event.person, event.at, logged, @setup, @day, local))
+  }
+}
+
+// Once an adult is taken to have left, they count in no room, and the account doesn't name them as
+// staff, as spare or as cover.
+pub proof fn nobody_works_once_taken_to_have_left(
+  found: Account,
+  records: Records,
+  logged: [Event],
+  local: Zone,
+  adult: Name,
+  closes: Moment,
+  at: Moment,
+  shortage: Shortage,
+) {
+  require records.are_drawn_from(logged, local), found.is_right_until(records.until, records)
+  require closing.is_taken_to_leave(adult, closes, logged, records.setup, records.day, local)
+  require closes <= at < records.until
+
+  claim every room: Name { not records.places(adult, room, records.history_at(at)) }
+  claim if found.shows(shortage, at) { not names_adult(shortage, adult) }
+
+  departure = Event { at: closes, person: adult, action: :leave }
+  prove records.history_at(at).has(departure)
+  prove whereabouts.is_latest(departure, adult, :adult, records.history_at(at))
+  only_those_present_are_named(found, records, adult, at, shortage)
+}
+
+pub spec fn names_adult(shortage: Shortage, name: Name) -> Bool {
+  (any adult in shortage.room.adults { adult.name == name })
+    or (any helper in shortage.cover.spare { helper.adult.name == name })
+    or shortage.sends_for(name)
+}
+
+// Before closing, and all through a day that has none, people count just as they would without any
+// guesses. So does anyone but an adult whose sign-out looks forgotten, even after it.
+pub proof fn closing_moves_nobody_else(
+  records: Records,
+  logged: [Event],
+  local: Zone,
+  person: Name,
+  room: Name,
+  at: Moment,
+) {
+  require records.are_drawn_from(logged, local)
+  require every closes: Moment {
+    if records.setup.closing is some(time) and time.falls_at(closes, records.day, local) {
+      at < closes
+        or not records.setup.adults.has(person)
+        or not closing.looks_forgotten(person, closes, logged)
+    }
+  }
+
+  unguessed = Records { ..records, guessed: [] }
+  claim records.places(person, room, records.history_at(at))
+    == unguessed.places(person, room, unguessed.history_at(at))
+
+  prove every event: Event {
+    if event.person == person {
+      records.history_at(at).has(event) == unguessed.history_at(at).has(event)
+    }
   }
 }

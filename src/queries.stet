@@ -5,7 +5,7 @@ import ./account { Records }
 import ./attendance { Attendance }
 import ./closing
 import ./days { Day }
-import ./event_log { Logged }
+import ./event_log { EventLog, Logged }
 import ./protocol { Query }
 import ./register { Setup }
 import ./rejection { Rejection }
@@ -33,19 +33,26 @@ pub fn run(state: State, query: Query, local: Zone, now: Moment) -> Text {
 }
 
 pub fn records_of(state: State, day: Day, local: Zone, now: Moment) -> Records {
+  claim if succeeds {
+    any EventLog.during(_, asked) returned logged {
+      asked == result.day and result.are_drawn_from(logged, local)
+    }
+  }
+
   if day.start >= now { fail Rejection.future }
   setup = state.register.on(day.date)
   ratios = setup.ratios else fail Rejection.no_ratios
   logged = state.log.during(day)
   guessed = closing.guess_departures(logged, setup, day, local)
+  until = min(day.end, now)
   Records {
     day,
-    until: min(day.end, now),
+    until,
     setup,
     ratios,
     earlier: state.log.last_before(day),
-    events: logged.filter(event => event.at < now),
-    guessed: guessed.filter(event => event.at <= now),
+    events: logged.filter(event => event.at < until),
+    guessed: guessed.filter(event => event.at <= until),
   }
 }
 

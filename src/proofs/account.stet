@@ -218,6 +218,37 @@ proof fn one_more_period(
   claim after.is_right_until(end, records)
 }
 
+// ## An adult who has left
+
+proof fn only_those_present_are_named(
+  found: Account,
+  records: Records,
+  adult: Name,
+  at: Moment,
+  shortage: Shortage,
+) {
+  require found.is_right_at(at, records)
+  require every room: Name { not records.places(adult, room, records.history_at(at)) }
+
+  claim if found.shows(shortage, at) { not names_adult(shortage, adult) }
+
+  prove every all_rooms: List<Room> {
+    every shortages: List<Shortage> {
+      if records.are_the_rooms(all_rooms, records.history_at(at))
+          and cover.are_right(shortages, all_rooms)
+          and shortages.has(shortage) {
+        not names_adult(shortage, adult)
+      }
+    }
+  } by {
+    prove every room in all_rooms { records.has_its_adults(room, records.history_at(at)) }
+    prove cover.lists_the_short_rooms(shortages, all_rooms)
+    prove all_rooms.has(shortage.room)
+    prove cover.names_the_spare_adults(shortages, all_rooms)
+    prove cover.sends_spare_adults_once(shortages)
+  }
+}
+
 // ## A child who wasn't signed out
 
 proof fn a_child_is_somewhere(history: [Event], entry: Event, entered: Name) {
