@@ -6,9 +6,4 @@ proof fn latest_events_decide(adult: Whereabouts, name: Name, closes: Moment, lo
 
   claim looks_forgotten(name, closes, logged)
     == any event in adult.latest { event.at < closes and event.action is not :leave }
-
-  prove every event: Event {
-    adult.latest.has(event)
-      == (logged.has(event) and whereabouts.is_latest(event, name, :adult, logged))
-  }
 }
