@@ -81,8 +81,20 @@ check: cy was never signed out (1 day, first 2027-01-07)
 
 If `to` is today or later, the summary stops at the present. It's refused with `ERR bad_range` if `from` is after `to` or they span more than 366 days, then with `ERR future` if `from` hasn't begun, and then with `ERR no_ratios` if a day has none.
 
+## A closing time
+`CLOSING 2027-01-01 18:00` stops adults who forgot to sign out from counting all evening. If an adult's last event of the day is before closing, and leaves them signed in, they're taken to have left at closing. From then on they don't count in accounts, cover, summaries or `WHO`. In the example, the check becomes:
+
+```text
+check: cy was never signed out, and is taken to have left at 18:00
+```
+
+- **It's only a guess: someone who went home earlier still counts until closing.** It adds nothing to `EVENTS`, and sending the real `LEAVE` replaces it.
+- An adult with an event that day at or after closing was there late, and counts as if there were no closing time. So someone who stays past midnight should tap once after closing. Void events don't count.
+- A child is never taken to have left, and nor is someone who isn't entered.
+- Today's account has the check once closing has passed. If the clocks change, closing is the day's first moment at which they show that time or later.
+
 ## The protocol
-A request is a line of words, of up to 1,024 bytes. The first has to be `AUTH tablet TOKEN` or `AUTH coordinator TOKEN`. A time is in RFC 3339 with its offset, and a date is `YYYY-MM-DD`. A name is 1 to 64 ASCII letters, digits, dots, dashes or underscores, and its case is ignored.
+A request is a line of words, of up to 1,024 bytes. The first has to be `AUTH tablet TOKEN` or `AUTH coordinator TOKEN`. Except in `CLOSING`, a time is in RFC 3339 with its offset, and a date is `YYYY-MM-DD`. A name is 1 to 64 ASCII letters, digits, dots, dashes or underscores, and its case is ignored.
 
 | Tablets and the coordinator | |
 |-|-|
@@ -95,6 +107,7 @@ A request is a line of words, of up to 1,024 bytes. The first has to be `AUTH ta
 | Only the coordinator | |
 |-|-|
 | `RATIOS date rule months:children…` | From that date, how many children (1 to 40) one adult may supervise from each age on, starting at 0 months |
+| `CLOSING date time` | From that date, the closing time, as `HH:MM` on the local clock from `00:01` to `23:59`, or `none` |
 | `ROOM date room qualification…` | From that date, the qualifications that a room needs |
 | `ADULT date name qualification…` | From that date, the qualifications that an adult holds |
 | `CHILD name born` | A child's date of birth |
@@ -104,7 +117,7 @@ A request is a line of words, of up to 1,024 bytes. The first has to be `AUTH ta
 | `SUMMARY from to` | A summary of up to 366 days' accounts |
 | `WHO time` | Who counted in which room |
 | `EVENTS date` | The day's events |
-| `SETUP date` | The ratios, rooms and people that apply on that day |
+| `SETUP date` | The ratios, closing time, rooms and people that apply on that day |
 
 A child's name isn't reused, even after they've left. `CHILD` for a name that's already a child's gets `OK` if the date of birth is the same. Otherwise it gets `ERR name_taken` and changes nothing, so give a second Oliver a name such as `oliver-b`. To correct a wrong date, send `FORGET` and then `CHILD`. That corrects past days too.
 
@@ -121,7 +134,7 @@ The server takes a tablet's times on trust. So a wrong clock gives a wrong accou
 
 ## What's proved
 **The account,** as it's worked out before being put into words. These hold at every moment of the day so far, given the day's events, each person's last events before it, the entries that apply and the children's ages (src/account_rules.stet):
-- Each room has just the people whom their latest events put there, and the order of those events and their repeats make no difference to that.
+- Each room has just the people whom their latest events put there, counting a guessed departure at closing as one. The order of those events and their repeats make no difference to that.
 - An adult never counts in two rooms at once.
 - A child who entered a room, that day or earlier, and hasn't been signed out since, counts in some room, and that room needs an adult.
 - Each child gets their age's ratio, or the strictest if their age isn't known. Under each of the three rules for mixed ages, a room needs the fewest adults that are enough.
@@ -133,6 +146,11 @@ The server takes a tablet's times on trust. So a wrong clock gives a wrong accou
 - While the suggestions leave a room unattended, they send adults only to unattended rooms that come ahead of it, and one to each. That holds at the search's limit too.
 - A cover is marked complete if, and only if, its room then has enough.
 - Once they're followed, nobody else could be spared who would help a room that's still short.
+
+**A closing time,** in that account, given the one that applies (src/closing_rules.stet and src/account_rules.stet):
+- Closing is the day's first moment at which the clocks show that time or later. Those who are taken to have left then are just the adults whose last event of the day is before it, and leaves them signed in.
+- From then on, they count in no room, and aren't named as staff, as spare or as cover.
+- Before closing, and on a day that has none, everyone counts just as they would without it. After it, everyone else does.
 
 **A summary,** as each day's account is added to it, before it's put into words (src/summary.stet and src/shortfall_rules.stet):
 - A room gains exactly the short minutes of that account, and its half hours add up to its total. In both, a minute counts once if any part of it was short, and not otherwise.
@@ -155,7 +173,7 @@ The proofs take the store library on trust, and don't show that a request never 
 ## What's only tested or checked
 - **Before the account's proof:** reading a line, finding a day's bounds and its events, leaving out the void ones, finding each person's last earlier events, choosing the dated entries, and counting a child's months. That the events found are in order and within the day is checked on every account.
 - **After it:** the words, times and numbers that the coordinator reads, the `check` lines, and that a room which was never short is listed.
-- Both are tested on random days, whose whole account is compared line for line with a slow model's. The days have fractions of a second, voids, birthdays, changed and forgotten entries, and clock changes in several zones, and some are still going on. `WHO` and `EVENTS` are compared too, and some days go through the real server and a power failure.
+- Both are tested on random days, whose whole account is compared line for line with a slow model's. The days have fractions of a second, voids, birthdays, changed and forgotten entries, closing times, and clock changes in several zones, and some are still going on. `WHO`, including whom it leaves out after closing, and `EVENTS` are compared too, and some days go through the real server and a power failure.
 - **In a summary:** which days it takes, its refusals, which half hour the local clock shows at a moment, the unattended minutes, the counts of days and weekdays, the checks and the words. Summaries of up to a week around the random days are compared line for line with a slow model's.
 - That the whole text of an account or a summary is the same in any arrival order, down to the choice among spare adults, is tested on those days.
 - Other tests cover tokens, that a command is given the store's own data and clock, `SETUP`, sending the replies, callers who act at once, and that a confirmed event survives crashes and disk faults.
