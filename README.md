@@ -133,8 +133,10 @@ A write gets `OK` once it's on disk. A repeated event gets `OK duplicate`, but a
 The server takes a tablet's times on trust. So a wrong clock gives a wrong account, until those events are voided and sent with the right times.
 
 ## What's proved
-**The account,** as it's worked out before being put into words. These hold at every moment of the day so far, given the day's events, each person's last events before it, the entries that apply and the children's ages (src/account_rules.stet):
-- Each room has just the people whom their latest events put there, counting a guessed departure at closing as one. The order of those events and their repeats make no difference to that.
+The proofs cover the working out. Reading a request's line, looking up a day's records and putting the answer into words are only tested, as the next section describes.
+
+**The account,** at every moment of the day so far (src/account_rules.stet):
+- Each person counts where their latest event put them, and a guessed departure at closing counts as an event. Only children carry over from an earlier day. The order in which events came, and their repeats, make no difference to that.
 - An adult never counts in two rooms at once.
 - A child who entered a room, that day or earlier, and hasn't been signed out since, counts in some room, and that room needs an adult.
 - Each child gets their age's ratio, or the strictest if their age isn't known. Under each of the three rules for mixed ages, a room needs the fewest adults that are enough.
@@ -145,30 +147,35 @@ The server takes a tablet's times on trust. So a wrong clock gives a wrong accou
 - Only spare adults are suggested, and nobody twice. With all the suggestions followed at once, no room that lends an adult is short. The search checks each loan before it makes it.
 - While the suggestions leave a room unattended, they send adults only to unattended rooms that come ahead of it, and one to each. That holds at the search's limit too.
 - A cover is marked complete if, and only if, its room then has enough.
-- Once they're followed, nobody else could be spared who would help a room that's still short.
+- Once the suggestions are followed, no adult who wasn't suggested could be spared to help a room that's still short.
 
-**A closing time,** in that account, given the one that applies (src/closing_rules.stet and src/account_rules.stet):
-- Closing is the day's first moment at which the clocks show that time or later. Those who are taken to have left then are just the adults whose last event of the day is before it, and leaves them signed in.
+So the cover is proved safe, but not the best possible. It can name an adult whom the room turns out not to need, and who could have helped another.
+
+**A closing time,** in that account (src/closing_rules.stet and src/account_rules.stet):
+- Closing is the day's first moment at which the clocks show that time or later.
+- An adult is taken to have left then if, and only if, their last event of the day is before closing and leaves them signed in.
 - From then on, they count in no room, and aren't named as staff, as spare or as cover.
-- Before closing, and on a day that has none, everyone counts just as they would without it. After it, everyone else does.
+- Before closing, and on a day that has none, everyone counts just as they would without a closing time. After closing, so does everyone who isn't taken to have left.
 
-**A summary,** as each day's account is added to it, before it's put into words (src/summary.stet and src/shortfall_rules.stet):
+**A summary,** as each day's account is added to it (src/summary.stet and src/shortfall_rules.stet):
 - A room gains exactly the short minutes of that account, and its half hours add up to its total. In both, a minute counts once if any part of it was short, and not otherwise.
 - The day's figure for a half hour is the most that the centre lacked after cover at any moment in it. The qualifications named are just those that were still missing.
 - That many more adults, each holding those qualifications, could with the suggested cover have left no room short. They may have to change rooms within the half hour.
 
 **Writes,** for every request:
 - No write removes or alters a saved event, or brings a void one back. That's also checked at each write.
-- An event is added or voided when a request asks for that, and not otherwise. Which events are saved, and which are void, doesn't depend on the order of the accepted requests, or on repeats.
+- An event is added or voided when an accepted request asks for that, and not otherwise. Which events are saved, and which are void, doesn't depend on the order of the accepted requests, or on repeats.
 - A child's date of birth stays as it is until a request asks to forget that child, and an entry with another date is refused.
 - A write only gets an `OK` to send once its command has run, and the store has said that the change is saved.
 - A tablet's event is accepted unless it's more than five minutes ahead, the tablet's quota is used up, or the store fails. No other sender can use up anyone's quota.
 
+It's only tested that the coordinator's writes are accepted, and that her ratios, closing times, rooms and adults are saved as she gave them.
+
 **Access,** given the role that a caller signed in with:
 - Only the coordinator's requests void an event, change an entry or run a query.
-- Unless the store fails, a tablet's reply depends only on the clock and on what tablets sent under its own name. So it shows nothing of other doors' events or of the entries. How long a reply takes isn't covered.
+- Unless the store fails, a tablet's reply depends only on the clock, its quota and the record of what it has sent before. It's only tested that each tablet has its own record, which is what hides other doors' events from it. How long a reply takes isn't covered.
 
-The proofs take the store library on trust, and don't show that a request never panics.
+The proofs take the store and the time zones on trust, and don't show that a request never panics.
 
 ## What's only tested or checked
 - **Before the account's proof:** reading a line, finding a day's bounds and its events, leaving out the void ones, finding each person's last earlier events, choosing the dated entries, and counting a child's months. That the events found are in order and within the day is checked on every account.
@@ -177,7 +184,7 @@ The proofs take the store library on trust, and don't show that a request never 
 - **In a summary:** which days it takes, its refusals, which half hour the local clock shows at a moment, the unattended minutes, the counts of days and weekdays, the checks and the words. Summaries of up to a week around the random days are compared line for line with a slow model's.
 - That the whole text of an account or a summary is the same in any arrival order, down to the choice among spare adults, is tested on those days.
 - Other tests cover tokens, that a command is given the store's own data and clock, `SETUP`, sending the replies, callers who act at once, and that a confirmed event survives crashes and disk faults.
-- Random small centres are compared with every way of moving their adults. That tests that as many unattended rooms get an adult as can, that each suggested adult makes up something more, and that a room only goes without full cover if another room would have to lose by it.
+- Random small centres are compared with every way of moving their adults. That tests that as many unattended rooms get an adult as can, that each suggested adult makes up something that those named before them didn't, and that a room only goes without full cover if another room would have to lose by it.
 
 The search for full cover does a fixed amount of work for each moment, and is skipped if the rooms need more than 64 different qualifications. So where many rooms are short at once, it can still give a `partial cover` or none when another choice would have been enough. The search for the adults whom a room has to keep has the same limit on work, and skips a room that needs more than 64. So a room that needs many qualifications can lend to fewer unattended rooms than it might have.
 
