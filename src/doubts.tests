@@ -1,4 +1,5 @@
-import ./helpers { account_of }
+import ./helpers { account_of, enter, send, send_from_tablet }
+import ./state { State }
 
 fn checks(events: Str, date: Str = "2027-01-07") -> List<Text> {
   account = account_of(events, date)
@@ -50,4 +51,60 @@ test "events that can't be right are pointed out" {
     "b1 has events at 09:00 that disagree, so counts in each room named until the next",
     "b1 is a child, so the break at 10:00 is ignored",
   ]
+}
+
+// ## A missed tap
+
+// Ann and kit are in red from 09:00, in a centre that closes at 18:00.
+fn nursery(lines: Str) -> State {
+  var centre = State {}
+  enter(edit centre, """
+    RATIOS 2027-01-04 strictest 0:3
+    CLOSING 2027-01-04 18:00
+    ROOM 2027-01-04 red
+    ROOM 2027-01-04 office
+    ADULT 2027-01-04 ann
+    CHILD kit 2026-05-14
+    ARRIVE @09:00 ann red
+    ARRIVE @09:00 kit red
+    {lines}
+    """)
+  centre
+}
+
+test "an adult who comes back without having signed out is pointed out, until the tap is sent" {
+  var centre = nursery("LEAVE @18:30 kit\nARRIVE @19:30 ann office\nLEAVE @21:00 ann")
+  missed_tap = "check: ann came in again at 19:30, so may have been away since 09:00"
+  unmended = "OK 4\nAccount of 2027-01-07\noffice: never short\nred: never short\n{missed_tap}"
+  expect send(edit centre, "ACCOUNT 2027-01-07") == unmended
+  expect send(edit centre, "SUMMARY 2027-01-07 2027-01-07")
+    .ends_with("\n{missed_tap} (1 day, first 2027-01-07)")
+
+  expect send_from_tablet(edit centre, "LEAVE @17:00 ann") == "OK"
+  mended = send(edit centre, "ACCOUNT 2027-01-07")
+  expect mended.contains("SHORT 17:00-18:30 (90 minutes)") and not mended.contains("check")
+
+  enter(edit centre, "VOID LEAVE @17:00 ann")
+  expect send(edit centre, "ACCOUNT 2027-01-07") == unmended
+}
+
+test "coming in again is only pointed out for an adult who still counted in a room" {
+  (events, expected) = each(
+    (
+      "MOVE @11:00 ann red\nRETURN @13:00 ann red",
+      "ann came in again at 13:00, so may have been away since 11:00",
+    ),
+    (
+      "ARRIVE @15:00 ann red\nRETURN @15:00 ann red",
+      "ann came in again at 15:00, so may have been away since 09:00",
+    ),
+    ("BREAK @12:00 ann\nARRIVE @13:00 ann red\nARRIVE @14:00 kit red", ""),
+    (
+      "BREAK @10:00 ann\nRETURN @10:00 ann red",
+      "ann has events at 10:00 that disagree, so counts in no room until the next",
+    ),
+  )
+  var centre = nursery("LEAVE @16:30 kit\nLEAVE @17:00 ann\n{events}")
+  account = send(edit centre, "ACCOUNT 2027-01-07")
+  expect account.lines().filter_map(line => line.strip_prefix("check: ")).join("\n") == expected
 }

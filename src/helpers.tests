@@ -21,13 +21,18 @@ pub fn send(edit state: State, line: Str) -> Text {
   reply.trim_end()
 }
 
-// Sends each line, after writing out a time such as @08:30 as that time on 2027-01-07.
-pub fn enter(edit state: State, lines: Str) {
-  for line in lines.lines() {
-    words = line.words().map(word => spell_out(word))
-    expect send(edit state, words.join(" ")).starts_with("OK")
-  }
+pub fn send_from_tablet(edit state: State, event: Str) -> Text {
+  :command(command) = protocol.parse(with_full_times(event)) else panic("that is a command")
+  commands.run(edit state, command, :tablet, "front", now()).trim_end()
 }
+
+// Sends each line as the coordinator.
+pub fn enter(edit state: State, lines: Str) {
+  for line in lines.lines() { expect send(edit state, with_full_times(line)).starts_with("OK") }
+}
+
+// Writes out a time such as @08:30 as that time on 2027-01-07.
+fn with_full_times(line: Str) -> Text { line.words().map(word => spell_out(word)).join(" ") }
 
 fn spell_out(word: Str) -> Text {
   clock = word.strip_prefix("@") else return word
