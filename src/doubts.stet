@@ -17,6 +17,13 @@ pub type Doubt =
 
 // Returns those about rooms and then those about people, each in order of name.
 pub fn find(records: Records) -> List<Doubt> {
+  // Whenever an adult who counts in a room comes in again, that instant of theirs is in doubt.
+  claim every entry in records.events {
+    if records.setup.adults.has(entry.person) and comes_in_again(entry, records.events) {
+      any doubt in result { doubt.is_about(entry) }
+    }
+  }
+
   overnight = Attendance.at_midnight(records.setup, records.earlier)
   rooms_used = overnight.rooms() + records.events.filter_map(event => event.action.room())
   var found = List<Doubt>()
@@ -74,4 +81,17 @@ fn about_person(
   }
 
   found
+}
+
+// ## Only claims use these
+
+// Whether an adult's event is an ARRIVE or a RETURN, when their earlier ones have them in a room.
+spec fn comes_in_again(entry: Event, events: [Event]) -> Bool {
+  entry.action is :arrive(_) | :end_break(_) and any room: Name {
+    whereabouts.is_in(room, entry.person, :adult, events.filter(event => event.at < entry.at))
+  }
+}
+
+spec fn Doubt.is_about(self, event: Event) -> Bool {
+  self is :conflict(person, _, at) and person == event.person and at == event.at
 }

@@ -214,6 +214,10 @@ fn checks_on(expected: Model, person: Text) -> List<Text> {
       found.push(
         "{person} has events at {shown} that disagree, so counts in {place} until the next"
       )
+    } else if taps.any(tap => tap.verb is :arrive | :end_break)
+        and room_names.any(room => expected.group_in(room, at - 1us).adults.has(person)) {
+      since = expected.show(expected.last_taps(person, at - 1us)[0].at)
+      found.push("{person} came in again at {shown}, so may have been away since {since}")
     }
 
     if not taps.is_empty()

@@ -177,6 +177,7 @@ test "the sample days lead to every kind of line" {
     "is ignored",
     "counts in no room",
     "counts in each room",
+    "came in again at ",
     "without having been",
     "never signed out\n",
     "is taken to have left at ",
