@@ -17,6 +17,7 @@ None.
 11. A day's figure in a summary never understates: that many more adults, each holding the qualifications named, could with the suggested cover have left no room short in that half hour.
 12. Nobody staffs a room, or is offered as cover, after they're taken to have left.
 13. A closing time changes nothing about who counts before it, or about a day that has none.
+14. Whenever an adult who counts in a room comes in again, that day's account has a check.
 
 ## Other rules
 - The coordinator chooses among the three rules for mixed ages.
@@ -30,6 +31,8 @@ None.
 - If the clocks skip from before the closing time straight into the next day, nobody is taken to have left that day. `SETUP` still shows the entry.
 - A person's latest event decides where they are, so a `MOVE` also ends a break, and counts without an `ARRIVE`.
 - If a person's events at one instant disagree, a child counts in each room that's named, and an adult in none, until their next event.
+- An adult's `ARRIVE` or `RETURN` gets a check if they still count in a room from an earlier event that day, once for that instant. Events that disagree get just their own check, and children get none for it. Who counts where doesn't change.
+- An event that's ahead of the server's clock gets its check once its time has passed.
 - A child's `BREAK` is ignored.
 - Someone who isn't entered for a day, or whose date of birth is after it, counts as a child at the strictest ratio. Entering them later corrects the account.
 - A room that isn't entered for a day needs no qualification, but the ratios apply to it.

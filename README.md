@@ -59,6 +59,12 @@ check: cy was never signed out
 
 All the `cover` lines for one time can be followed together, across rooms. Where there was a choice, a line `could spare any one of` names every adult who could have gone if nobody else did, and would have made up at least part of the lack. Here cy would have met the ratio, but has no first aid. A `check` line marks where the account rests on a guess.
 
+If an adult has an `ARRIVE` or a `RETURN` while they still count in a room, they may have missed a tap. They go on counting in between, so the room may have been short after all. Sending the missing `LEAVE` or `BREAK` mends that, and removes the check:
+
+```text
+check: ann came in again at 19:30, so may have been away since 09:00
+```
+
 A room is *unattended* while it has children and no adult counts in it. Cover first gives one adult each to as many unattended rooms as it can. That comes before a qualification or a second adult for any room, even if fewer rooms end up fully covered. If they can't all have one, those that need more adults come first, then those with more children, and then the first by name.
 
 ## A summary
@@ -141,6 +147,7 @@ The proofs cover the working out. Reading a request's line, looking up a day's r
 - A child who entered a room, that day or earlier, and hasn't been signed out since, counts in some room, and that room needs an adult.
 - Each child gets their age's ratio, or the strictest if their age isn't known. Under each of the three rules for mixed ages, a room needs the fewest adults that are enough.
 - Every room that's short, in numbers or in qualifications, is in the account, and no other room is shown as short.
+- Whenever an adult who counts in a room has an `ARRIVE` or a `RETURN`, a check is found for that adult and instant (src/doubts.stet). Its words, its second time, and that nobody gets one needlessly are only tested.
 
 **Its cover,** at each of those moments (src/cover_rules.stet):
 - The spare adults are just those who would help, and whose own room could do without them. Each really is in the room that's named.
@@ -179,7 +186,7 @@ The proofs take the store and the time zones on trust, and don't show that a req
 
 ## What's only tested or checked
 - **Before the account's proof:** reading a line, finding a day's bounds and its events, leaving out the void ones, finding each person's last earlier events, choosing the dated entries, and counting a child's months. That the events found are in order and within the day is checked on every account.
-- **After it:** the words, times and numbers that the coordinator reads, the `check` lines, and that a room which was never short is listed.
+- **After it:** the words, times and numbers that the coordinator reads, the rest of the `check` lines, and that a room which was never short is listed.
 - Both are tested on random days, whose whole account is compared line for line with a slow model's. The days have fractions of a second, voids, birthdays, changed and forgotten entries, closing times, and clock changes in several zones, and some are still going on. `WHO`, including whom it leaves out after closing, and `EVENTS` are compared too, and some days go through the real server and a power failure.
 - **In a summary:** which days it takes, its refusals, which half hour the local clock shows at a moment, the unattended minutes, the counts of days and weekdays, the checks and the words. Summaries of up to a week around the random days are compared line for line with a slow model's.
 - That the whole text of an account or a summary is the same in any arrival order, down to the choice among spare adults, is tested on those days.

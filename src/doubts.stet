@@ -1,9 +1,11 @@
 // Finds where a day's account rests on a guess, so that the coordinator can put the records right.
+part proofs/doubts
+
 import ./account { Records }
 import ./attendance { Attendance }
 import ./events { Event }
 import ./names { Name }
-import ./whereabouts { Kind }
+import ./whereabouts { Kind, Whereabouts }
 
 pub type Doubt =
   | unknown_room(room: Name)
@@ -11,6 +13,7 @@ pub type Doubt =
   | carried_over(child: Name)
   | ignored_break(child: Name, at: Moment)
   | conflict(person: Name, kind: Kind, at: Moment)
+  | came_in_again(adult: Name, at: Moment, since: Moment)
   | no_arrival(person: Name, at: Moment)
   | no_departure(person: Name)
   | taken_to_have_left(adult: Name, at: Moment)
@@ -32,7 +35,14 @@ pub fn find(records: Records) -> List<Doubt> {
   }
 
   by_person = records.events.group_by(event => event.person)
-  for person in Set.of(overnight.people.keys() + by_person.keys()).keys().sorted() {
+  people = Set.of(overnight.people.keys() + by_person.keys()).keys().sorted()
+  prove every entry in records.events { people.has(entry.person) }
+  for done, person in people {
+    invariant every other in people[..done] {
+      if records.setup.adults.has(other) { points_out_returns(found, other, records.events) }
+    }
+
+    proof own_events_are_in_order(records, person)
     found += about_person(
       records,
       person,
@@ -50,13 +60,32 @@ fn about_person(
   is_carried_over: Bool,
   history: [Event],
 ) -> List<Doubt> {
+  proved require account.is_in_order(history)
+  proved require every event: Event {
+    history.has(event) == (records.events.has(event) and event.person == person)
+  }
+
+  claim if records.setup.adults.has(person) { points_out_returns(result, person, records.events) }
+
   kind = records.setup.kind_of(person)
   var found = List<Doubt>()
   if kind is :child and records.age_in_months(person) is none { found.push(:unknown_age(person)) }
   if is_carried_over { found.push(:carried_over(person)) }
 
-  var is_signed_in = is_carried_over
-  for simultaneous in history.chunks_by(event => event.at) {
+  var is_signed_in = is_carried_over, so_far = Whereabouts(kind)
+  instants = history.chunks_by(event => event.at)
+  proof account.instants_are_in_order(history)
+  for done, simultaneous in instants {
+    invariant so_far.kind == kind
+    invariant kind is :child or every event: Event {
+      so_far.seen.has(event) == any instant in instants[..done] { instant.has(event) }
+    }
+
+    invariant kind is :child or every instant in instants[..done] {
+      points_out_returns_among(found, instant, records.events)
+    }
+
+    proof earlier_instants_decide(so_far, person, records.events, history, instants, done)
     at = simultaneous[0].at
     actions =
       simultaneous.filter(event => whereabouts.applies(event, kind)).map(event => event.action)
@@ -65,6 +94,10 @@ fn about_person(
 
     if actions.any(action => action.room() != actions[0].room()) {
       found.push(:conflict(person, kind, at))
+    } else if kind is :adult
+        and actions.any(action => action is :arrive(_) | :end_break(_))
+        and so_far.in_a_room_since() is some(since) {
+      found.push(:came_in_again(person, at, since))
     }
 
     if not is_signed_in and not actions.any(action => action is :arrive(_)) {
@@ -72,6 +105,13 @@ fn about_person(
     }
 
     is_signed_in = actions.any(action => action is not :leave)
+    prove kind is :child or points_out_returns_among(found, simultaneous, records.events)
+    spec before = so_far.seen
+    for seen, event in simultaneous {
+      invariant so_far.kind == kind and so_far.seen == before + simultaneous[..seen]
+
+      so_far.observe(event)
+    }
   }
 
   if records.guessed.first_where(event => event.person == person) is some(departure) {
@@ -93,5 +133,7 @@ spec fn comes_in_again(entry: Event, events: [Event]) -> Bool {
 }
 
 spec fn Doubt.is_about(self, event: Event) -> Bool {
-  self is :conflict(person, _, at) and person == event.person and at == event.at
+  self is :came_in_again(person, at, _) | :conflict(person, _, at)
+    and person == event.person
+    and at == event.at
 }

@@ -28,7 +28,9 @@ pub fn send_from_tablet(edit state: State, event: Str) -> Text {
 
 // Sends each line as the coordinator.
 pub fn enter(edit state: State, lines: Str) {
-  for line in lines.lines() { expect send(edit state, with_full_times(line)).starts_with("OK") }
+  for line in lines.lines() {
+    expect send(edit state, with_full_times(line)).starts_with("OK")
+  }
 }
 
 // Writes out a time such as @08:30 as that time on 2027-01-07.

@@ -118,6 +118,8 @@ fn explain(doubt: Doubt, clock: WallClock) -> Text {
       place = if kind is :adult { "no room" } else { "each room named" }
       "{person} has events at {clock.show(at)} that disagree, so counts in {place} until the next"
     }
+    :came_in_again(adult, at, since) =>
+      "{adult} came in again at {clock.show(at)}, so may have been away since {clock.show(since)}"
     :no_arrival(person, at) =>
       "{person} has an event at {clock.show(at)} without having been signed in"
     :no_departure(person) => "{person} was never signed out"

@@ -88,6 +88,13 @@ pub fn Whereabouts.counts_in(self, room: Name) -> Bool {
   }
 }
 
+// The time of the latest events, if they leave the person counting in a room.
+pub fn Whereabouts.in_a_room_since(self) -> Moment? {
+  claim (result is not none) == any room: Name { @counts_in(room) }
+
+  if @rooms_named().any(room => @counts_in(room)) { @latest[0].at } else { none }
+}
+
 // The rooms that the latest events name, which are the only ones where the person can count.
 pub fn Whereabouts.rooms_named(self) -> List<Name> {
   claim every room: Name {

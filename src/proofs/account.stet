@@ -92,7 +92,13 @@ spec fn Records.has_replayed(self, history: [Event], instants: [List<Event>]) ->
   }
 }
 
-spec fn are_instants_of(instants: [List<Event>], all: [Event]) -> Bool {
+pub spec fn is_in_order(all: [Event]) -> Bool {
+  every j in 0..all.size {
+    every i in 0..j { all[i].at <= all[j].at }
+  }
+}
+
+pub spec fn are_instants_of(instants: [List<Event>], all: [Event]) -> Bool {
   (every event: Event {
     all.has(event) == any instant in instants { instant.has(event) }
   })
@@ -100,15 +106,13 @@ spec fn are_instants_of(instants: [List<Event>], all: [Event]) -> Bool {
       instant.size > 0 and every event in instant { event.at == instant[0].at }
     })
     and every j in 0..instants.size {
-      every i in 0..j { instants[i][0].at <= instants[j][0].at }
+      every i in 0..j { instants[i][0].at < instants[j][0].at }
     }
 }
 
-proof fn instants_are_in_order(all: [Event]) {
+pub proof fn instants_are_in_order(all: [Event]) {
   decreases all.size
-  require every j in 0..all.size {
-    every i in 0..j { all[i].at <= all[j].at }
-  }
+  require is_in_order(all)
 
   instants = all.chunks_by(event => event.at)
   claim are_instants_of(instants, all)
