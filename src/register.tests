@@ -75,3 +75,31 @@ test "a closing time reads back as it was written" {
   enter(edit state, "CLOSING 2027-01-04 {at}")
   expect send(edit state, "SETUP 2027-01-04") == "OK 1\nclosing {at}"
 }
+
+test "an entry's reply gives the date of the next entry for the same thing" {
+  var state = State {}
+  enter(edit state, """
+    RATIOS 2027-01-04 strictest 0:3
+    CLOSING 2027-01-04 18:00
+    ROOM 2027-01-04 red
+    ROOM 2027-01-04 office
+    ADULT 2027-01-04 ann
+    """)
+  for (request, reply) in [
+    ("ADULT 2027-06-01 ann first-aid", "OK"),
+    ("ADULT 2027-01-06 ann first-aid", "OK until 2027-06-01"),
+    ("ADULT 2027-03-01 ann", "OK until 2027-06-01"),
+    ("ADULT 2027-06-01 ann", "OK"),
+    ("ADULT 2027-01-04 ann", "OK until 2027-01-06"),
+    ("ADULT 2027-01-01 an", "OK"),
+    ("RATIOS 2027-01-01 strictest 0:4", "OK until 2027-01-04"),
+    ("CLOSING 2027-01-01 none", "OK until 2027-01-04"),
+    ("ROOM 2027-01-01 red", "OK until 2027-01-04"),
+    ("ROOM 2027-01-01 blue", "OK"),
+  ] {
+    expect send(edit state, request) == reply
+  }
+
+  expect send(edit state, "SETUP 2027-02-01").lines().has("adult ann first-aid")
+  expect send(edit state, "SETUP 2027-06-01").lines().has("adult ann")
+}
