@@ -1,3 +1,4 @@
+import random
 import ./helpers { centre, enter, send }
 import ./state { State }
 
@@ -102,4 +103,32 @@ test "an entry's reply gives the date of the next entry for the same thing" {
 
   expect send(edit state, "SETUP 2027-02-01").lines().has("adult ann first-aid")
   expect send(edit state, "SETUP 2027-06-01").lines().has("adult ann")
+}
+
+// An entry that reads like none with another serial number, and its line in SETUP. The names begin
+// alike, and rooms share them with adults.
+fn draw_entry(edit rng: random.Rng, from: Str, serial: Int) -> (Text, Text) {
+  name = ["an", "ann", "ann-b"][rng.below(3)]
+  match rng.below(4) {
+    0 => ("RATIOS {from} weighted 0:{serial}", "ratios weighted 0:{serial}")
+    1 => ("CLOSING {from} 18:{serial.zero_pad(2)}", "closing 18:{serial.zero_pad(2)}")
+    2 => ("ROOM {from} {name} q{serial}", "room {name} q{serial}")
+    else => ("ADULT {from} {name} q{serial}", "adult {name} q{serial}")
+  }
+}
+
+test "an entry applies on just the days that its reply says" (seed: Int) {
+  var rng = random.new(seed), state = State {}
+  dates = ["1969-12-31", "2027-01-04", "2027-01-05", "2027-06-01", "2207-01-04", "9999-12-31"]
+  for serial in 1..=40 {
+    if rng.below(10) == 0 { enter(edit state, "FORGET ann") }
+    first = rng.below(dates.size)
+    (request, line) = draw_entry(edit rng, dates[first], serial)
+    reply = send(edit state, request)
+
+    applies = dates.map(date => send(edit state, "SETUP {date}").lines().has(line))
+    end = first + applies.count(it => it)
+    expect applies[first..end].all(it => it)
+    expect reply == if end == dates.size { "OK" } else { "OK until {dates[end]}" }
+  }
 }
