@@ -125,6 +125,10 @@ A request is a line of words, of up to 1,024 bytes. The first has to be `AUTH ta
 | `EVENTS date` | The day's events |
 | `SETUP date` | The ratios, closing time, rooms and people that apply on that day |
 
+A dated entry (`RATIOS`, `CLOSING`, `ROOM` or `ADULT`) applies until one with a later date does, for the same room or adult if it names one. If such an entry is already saved, the reply gives the nearest one's date, as in `OK until 2027-06-01`, even if the two say the same. If you didn't expect that date, `SETUP 2027-06-01` shows what applies from then.
+
+**To mend a wrong entry, overwrite it:** send another with the same date, which says what should apply from that date. If `ADULT 2027-06-01 ann first-aid` was meant for January 6, send it with the right date. The stray entry stays, so when her certificate lapses in March, `ADULT 2027-03-01 ann` gets `OK until 2027-06-01`. Send `ADULT 2027-06-01 ann` as well, or she'll hold it again from June.
+
 A child's name isn't reused, even after they've left. `CHILD` for a name that's already a child's gets `OK` if the date of birth is the same. Otherwise it gets `ERR name_taken` and changes nothing, so give a second Oliver a name such as `oliver-b`. To correct a wrong date, send `FORGET` and then `CHILD`. That corrects past days too.
 
 The rule for mixed ages is one of these:
@@ -176,7 +180,7 @@ So the cover is proved safe, but not the best possible. It can name an adult who
 - A write only gets an `OK` to send once its command has run, and the store has said that the change is saved.
 - A tablet's event is accepted unless it's more than five minutes ahead, the tablet's quota is used up, or the store fails. No other sender can use up anyone's quota.
 
-It's only tested that the coordinator's writes are accepted, and that her ratios, closing times, rooms and adults are saved as she gave them.
+It's only tested that the coordinator's writes are accepted, and that her ratios, closing times, rooms and adults are saved as she gave them. So is the date in `OK until`, on random entries.
 
 **Access,** given the role that a caller signed in with:
 - Only the coordinator's requests void an event, change an entry or run a query.

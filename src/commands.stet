@@ -78,7 +78,10 @@ pub fn run(edit state: State, command: Command, role: Role, sender: Str, now: Mo
       :already_void => return "OK duplicate\n"
       :not_yet_seen => reply = "OK unseen\n"
     }
-    :enter(entry) => state.register.enter(entry)
+    :enter(entry) => {
+      state.register.enter(entry)
+      if state.register.end_of(entry) is some(date) { reply = "OK until {date}\n" }
+    }
   }
 
   count_write(edit state, usage_key(role, sender), time.date(now))

@@ -96,6 +96,21 @@ pub fn Register.enter(edit self, entry: Entry) {
   }
 }
 
+// The date from which a later entry for the same thing takes over from this one.
+pub fn Register.end_of(self, entry: Entry) -> Date? {
+  match entry {
+    :ratios(from, _) => @ratios.all().after(from).limit(1).keys().first()
+    :closing(from, _) => @closings.all().after(from).limit(1).keys().first()
+    :room(from, name, _) => next_date(@rooms, name, from)
+    :adult(from, name, _) => next_date(@adults, name, from)
+    :child(_, _) | :forget(_) => none
+  }
+}
+
+fn next_date(history: QualificationHistory, name: Name, from: Date) -> Date? {
+  history.all().under(name).after((name, from)).limit(1).keys().first()?.1
+}
+
 pub fn Register.on(self, date: Date) -> Setup {
   var latest_ratios = @ratios.all().through(date).reversed()
   var latest_closings = @closings.all().through(date).reversed()
