@@ -9,6 +9,7 @@ from contextlib import contextmanager
 PORT = int(os.environ["PORT"])
 TOKENS = {"coordinator": "coordinator-token-1234", "tablet": "front-door-token-1234"}
 DATE = "2025-01-07"
+QUOTA = 10_000
 
 
 @contextmanager
@@ -44,6 +45,13 @@ def save_all(role, lines, connections=40, sender=0):
     with ThreadPoolExecutor(connections) as pool:
         for share, replies in zip(shares, pool.map(lambda share: send(role, share, sender), shares)):
             assert replies == ["OK"] * len(share), set(replies)
+
+
+def save_events(events, tablets):
+    """Sends events from as many of these tablets as their quotas call for."""
+    assert len(events) <= QUOTA * len(tablets)
+    for tablet, start in zip(tablets, range(0, len(events), QUOTA)):
+        save_all("tablet", events[start:start + QUOTA], sender=tablet)
 
 
 def at(hour, seconds):
