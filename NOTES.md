@@ -5,7 +5,7 @@ None.
 
 ## Rules that must always hold
 1. An adult never counts in two rooms at once.
-2. A child who was never signed out still counts as present.
+2. A child who was never signed out still counts as present, however long ago they arrived.
 3. A suggested cover never leaves another room short.
 4. The same events give the same account, and the same summary, in any arrival order.
 5. Every minute in which a room was short is in the account, and no other.

@@ -172,6 +172,7 @@ So the cover is proved safe, but not the best possible. It can name an adult who
 - A room gains exactly the short minutes of that account, and its half hours add up to its total. In both, a minute counts once if any part of it was short, and not otherwise.
 - The day's figure for a half hour is the most that the centre lacked after cover at any moment in it. The qualifications named are just those that were still missing.
 - That many more adults, each holding those qualifications, could with the suggested cover have left no room short. They may have to change rooms within the half hour.
+- Each day hands on only the last events of those who weren't signed out, and that leaves every child just where the whole history would, however long ago they arrived (src/attendance.stet). That the next day is given those events is only tested.
 
 **Writes,** for every request:
 - No write removes or alters a saved event, or brings a void one back. That's also checked at each write.
@@ -201,4 +202,4 @@ The search for full cover does a fixed amount of work for each moment, and is sk
 
 The account of 40 rooms and 10,000 events takes about a second (test/busy_day.py), or about five if half of the rooms are short all day (test/short_staffed_day.py). The limit on a read's memory is tested in test/flooded_day.py.
 
-A summary is one read, and takes about as long as its accounts together. A year of four rooms and 200 events a day takes two or three seconds and under 50 MB (test/busy_year.py). A year of 40 rooms and 2,000 events a day takes about the whole minute, so if a large centre gets `ERR too_big`, ask for fewer days.
+A summary is one read, and takes about as long as its accounts together. A year of four rooms and 200 events a day takes two or three seconds and under 50 MB (test/busy_year.py). People who left before it begins add little, however often they came: about half a second for 6,000 former children and 600 former staff (there, and in test/old_visits.py). A year of 40 rooms and 2,000 events a day takes about the whole minute, so if a large centre gets `ERR too_big`, ask for fewer days.

@@ -16,7 +16,7 @@ pub data Records {
   until: Moment,  // the day's end, or the present if that's sooner
   setup: Setup,
   ratios: Ratios,
-  earlier: List<Event>,  // each person's last events before the day
+  earlier: List<Event>,  // the last events before the day, of at least those who weren't signed out
   events: List<Event>,   // from the day's start to just before `until`, in order of time
   guessed: List<Event>,  // the departures that are supposed at closing, if that's come by `until`
 }

@@ -108,7 +108,8 @@ fn Sample.is_short(self, room: Int, people: [Int]) -> Bool {
 fn Sample.account(self) -> Account {
   utc = zone.Zone.new_utc()
   day = Day.of(sample_date, utc)
-  Account.of(queries.records_of(state_after(@lines()), day, utc, day.end))
+  saved = state_after(@lines())
+  Account.of(queries.records_of(saved, day, saved.log.last_before(day), utc, day.end))
 }
 
 fn Account.at(self, room: Int, minute: Int) -> Shortage? {

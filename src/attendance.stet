@@ -53,6 +53,62 @@ pub fn Attendance.at_midnight(setup: Setup, earlier: [Event]) -> Attendance {
   Attendance { people, seen: proof_only(carried) }
 }
 
+// Whether this is among the last events of someone who is still in a room, if they're a child.
+pub spec fn is_left_open(event: Event, history: [Event]) -> Bool {
+  history.has(event)
+    and whereabouts.is_latest(event, event.person, :child, history)
+    and any room: Name { whereabouts.is_in(room, event.person, :child, history) }
+}
+
+// All that a later day needs of these events. It takes everyone for a child, so it doesn't
+// matter who is entered as an adult by then.
+pub fn left_open(history: [Event]) -> List<Event> {
+  claim every event: Event { result.has(event) == is_left_open(event, history) }
+
+  overnight = Attendance.at_midnight(Setup.empty(), history)
+  overnight.people.values().flat_map(person => person.latest)
+}
+
+// Every child is just where they would be if nothing had been dropped, whatever happens later. What
+// is left open after that is the same too, so this can be done day after day.
+pub proof fn what_is_left_open_is_enough(kept: [Event], history: [Event], later: [Event]) {
+  require every event: Event { kept.has(event) == is_left_open(event, history) }
+  require every earlier in history {
+    every event in later { earlier.at < event.at }
+  }
+
+  claim every child: Name {
+    every room: Name {
+      whereabouts.is_in(room, child, :child, kept + later)
+        == whereabouts.is_in(room, child, :child, history + later)
+    }
+  }
+
+  claim every event: Event {
+    is_left_open(event, kept + later) == is_left_open(event, history + later)
+  }
+
+  prove every event in kept { history.has(event) }
+  prove every event in kept + later { (history + later).has(event) }
+  prove every event in history {
+    if is_left_open(event, history + later) { is_left_open(event, history) }
+  }
+
+  prove every event: Event {
+    if is_left_open(event, history + later) {
+      (kept + later).has(event) and whereabouts.is_latest(event, event.person, :child, kept + later)
+    }
+  }
+
+  prove every event: Event {
+    every room: Name {
+      if whereabouts.is_in(room, event.person, :child, history + later) {
+        whereabouts.is_in(room, event.person, :child, kept + later)
+      }
+    }
+  }
+}
+
 pub fn Attendance.observe(edit self, setup: Setup, event: Event) {
   claim @seen == old @seen + [event]
   claim if (old self).agrees_with(setup) { @agrees_with(setup) }

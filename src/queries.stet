@@ -6,6 +6,7 @@ import ./attendance { Attendance }
 import ./closing
 import ./days { Day }
 import ./event_log { EventLog, Logged }
+import ./events { Event }
 import ./protocol { Query }
 import ./register { Setup }
 import ./rejection { Rejection }
@@ -23,7 +24,7 @@ pub fn run(state: State, query: Query, local: Zone, now: Moment) -> Text {
     :events(date) => state.log.logged(Day.of(date, local)).map(logged => event_line(logged))
     :setup(date) => setup_lines(state.register.on(date))
     :who(at) => who_lines(state, at, local)
-    :account(date) => report.lines(records_of(state, Day.of(date, local), local, now), local)
+    :account(date) => account_lines(state, Day.of(date, local), local, now)
     :summary(from, to) => summary_lines(state, from, to, local, now)
   }
 
@@ -32,7 +33,17 @@ pub fn run(state: State, query: Query, local: Zone, now: Moment) -> Text {
   reply
 }
 
-pub fn records_of(state: State, day: Day, local: Zone, now: Moment) -> Records {
+fn account_lines(state: State, day: Day, local: Zone, now: Moment) -> List<Text> {
+  report.lines(records_of(state, day, state.log.last_before(day), local, now), local)
+}
+
+pub fn records_of(
+  state: State,
+  day: Day,
+  take earlier: List<Event>,
+  local: Zone,
+  now: Moment,
+) -> Records {
   claim if succeeds {
     any EventLog.during(_, asked) returned logged {
       asked == result.day and result.are_drawn_from(logged, local)
@@ -50,7 +61,7 @@ pub fn records_of(state: State, day: Day, local: Zone, now: Moment) -> Records {
     until,
     setup,
     ratios,
-    earlier: state.log.last_before(day),
+    earlier,
     events: logged.filter(event => event.at < until),
     guessed: guessed.filter(event => event.at <= until),
   }
@@ -61,11 +72,18 @@ fn summary_lines(state: State, from: Date, to: Date, local: Zone, now: Moment) -
   var day = Day.of(from, local), found = Summary()
   if day.start >= now { fail Rejection.future }
 
+  // This looks up everyone who ever came, so it's only done for the first day.
+  var earlier = state.log.last_before(day)
   for date in from.through(to) {
     day = Day.of(date, local)
 
     // At the instant of midnight, today has no account yet.
-    if day.start < now { found.add_day(records_of(state, day, local, now), local) }
+    if day.start < now {
+      records = records_of(state, day, earlier, local, now)
+      found.add_day(records, local)
+      earlier = attendance.left_open(records.earlier + records.events)
+    }
+
     if now < day.end { break }
   }
 

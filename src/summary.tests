@@ -254,3 +254,16 @@ test "at midnight, a summary can end with the new day but can't begin with it" {
     Still lacking after cover: nothing
     """
 }
+
+test "a child who was never signed out counts in a summary, however long ago they arrived" {
+  var centre = nursery([], [])
+  centre.stay("1999-01-01", "red", ["kit", "lou", "zed"])
+  child = each("kit", "zed")
+  enter(edit centre, "VOID LEAVE 1999-01-01T15:00:00Z {child}\nBREAK {monday}T09:00:00Z {child}")
+  expect centre.summary(monday, wednesday).lines()[2]
+    == "red: short in 4,320 minutes on 3 days, unattended in 4,320 minutes"
+
+  enter(edit centre, "LEAVE {tuesday}T01:00:00Z {child}")
+  expect centre.summary(monday, wednesday).lines()[2]
+    == "red: short in 1,500 minutes on 2 days, unattended in 1,500 minutes"
+}
