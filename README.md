@@ -136,7 +136,7 @@ The rule for mixed ages is one of these:
 - `majority`: the ratio that the most children have applies to all. In a tie, the stricter does.
 - `weighted`: a child at 1:3 takes a third of an adult, and so on, and the total is rounded up.
 
-A write gets `OK` once it's on disk. A repeated event gets `OK duplicate`, but a tablet is only told of its own repeats, so that it can't learn what another door saw. Voiding an event that hasn't arrived gets `OK unseen`. A read gets `OK n` and then n lines. A refusal is `ERR word explanation`. A read that needs more than 1 GB of memory or a minute of computing gets `ERR too_big`. That can happen if a faulty tablet makes up thousands of rooms or children, and voiding those events mends it.
+A write gets `OK` once it's on disk. A repeated event gets `OK duplicate`, but a tablet is only told of its own repeats, so that it can't learn what another door saw. Voiding an event that hasn't arrived gets `OK unseen`. A read gets `OK n` and then n lines. A refusal is `ERR word explanation`. A read that needs more than 1 GB of memory or a minute of computing gets `ERR too_big`. That can happen if a faulty tablet makes up thousands of rooms or children, and voiding those events mends it. A summary can also be too big because it has too many days, so its refusal suggests fewer.
 
 **A tablet should keep each event until it gets an `OK`.** Sending it again is always safe, so do that later after no reply, `ERR down`, `ERR quota` or `ERR future`. The server closes the connection after `ERR down`, `unauthorized`, `unknown` and `too_long`, and after an hour of silence.
 

@@ -17,14 +17,17 @@ pub table Rejection | ends_connection: Bool | explanation: Str {
   future            | false                 | "that is still to come, by the server's clock"
   quota             | false                 | "this sender has written too much today, so send it again tomorrow"
   too_big           | false                 | "that is too much to work out, so look for wrong events with EVENTS and WHO"
+  summary_too_big   | false                 | "that is too much to work out, so ask for fewer days, or look for wrong events with EVENTS and WHO"
   down              | true                  | "the server can't do that now, so send it again later"
 }
 
 pub fn Rejection.reply(self) -> Text {
-  // A client gets one word for a name that's taken, whoever has it, and one for any wrong time.
+  // A client gets one word for a name that's taken, whoever has it, one for any wrong time, and one
+  // for any read that's too big.
   word = match self {
     :child_exists => Rejection.name_taken.name
     :bad_closing => Rejection.bad_time.name
+    :summary_too_big => Rejection.too_big.name
     else => @name
   }
 

@@ -120,7 +120,10 @@ fn answer(query: protocol.Query, local: Zone) -> Text {
   tasks.isolated(limits: query_limits, () => {
     store.read_state(saved, state => queries.run(state, query, local, now))
   }) catch tasks.StopReport(stop) {
-    if stop.reason is :memory | :cpu and not stop.out_of_shared_memory { fail Rejection.too_big }
+    if stop.reason is :memory | :cpu and not stop.out_of_shared_memory {
+      fail if query is :summary(_, _) { Rejection.summary_too_big } else { Rejection.too_big }
+    }
+
     fail Rejection.down
   }
 }

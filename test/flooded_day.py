@@ -30,5 +30,9 @@ with running_server():
     assert replies and replies[0].startswith("ERR too_big "), replies[:1]
     assert sorted(replies[2:]) == sorted(real + made_up)
 
+    [refusal] = send("coordinator", [f"SUMMARY {DATE} {DATE}"])
+    assert refusal.startswith("ERR too_big ") and "wrong events" in refusal, refusal
+    assert "fewer days" in refusal and "fewer days" not in replies[0]
+
     save_all("coordinator", [f"VOID {event}" for event in made_up])
     assert send("coordinator", [f"ACCOUNT {DATE}"]) == account
