@@ -69,6 +69,42 @@ test "an event that the coordinator voids while two tablets send it ends up void
   })
 }
 
+test "the coordinator can't put back a void event, but can send it with another time" {
+  with_server(() => {
+    (pause, back) =
+      ("BREAK 2027-01-04T12:00:00+01:00 ann", "RETURN 2027-01-04T12:30:00+01:00 ann red")
+    replies = ask("""
+      RATIOS 2027-01-04 strictest 0:3
+      CLOSING 2027-01-04 18:00
+      ROOM 2027-01-04 red
+      ADULT 2027-01-04 ann
+      CHILD kit 2026-05-14
+      ARRIVE 2027-01-04T09:00:00+01:00 ann red
+      ARRIVE 2027-01-04T09:00:00+01:00 kit red
+      LEAVE 2027-01-04T16:30:00+01:00 kit
+      LEAVE 2027-01-04T17:00:00+01:00 ann
+      {pause}
+      {back}
+      VOID {pause}
+      """)
+    expect replies == "OK\n".repeat(12).trim_end()
+
+    advice = "a void is for good, so to put that event back, send it with a slightly different time"
+    expect ask("{pause}\n{back}") == "ERR void {advice}\nOK duplicate"
+    expect send("door", "{pause}\n{pause}") == "OK\nOK duplicate"
+    expect ask("ACCOUNT 2027-01-04") == """
+      OK 3
+      Account of 2027-01-04
+      red: never short
+      check: ann came in again at 12:30, so may have been away since 09:00
+      """
+
+    expect ask("BREAK 2027-01-04T12:00:01+01:00 ann") == "OK"
+    mended = ask("ACCOUNT 2027-01-04")
+    expect mended.contains("SHORT 12:00:01-12:30 (30 minutes)") and not mended.contains("check")
+  })
+}
+
 test "an event that can't be saved isn't confirmed" {
   with_server(() => {
     set_disk_fault(:full)
