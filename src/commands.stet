@@ -23,6 +23,11 @@ pub fn run(edit state: State, command: Command, role: Role, sender: Str, now: Mo
     }
   }
 
+  // The coordinator is never told that an event is saved unless it counts.
+  claim if role is :coordinator and command is :record(event) and succeeds {
+    state.log.standing(event) is :live
+  }
+
   // What a tablet is told, now or later, follows from the clock and from what that tablet has sent.
   // So it shows nothing of the log or the register.
   spec today = time.date(now)
