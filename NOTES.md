@@ -50,6 +50,7 @@ None.
 - At the very instant of midnight, the new day has no account yet. A summary that reaches it ends with its date and `until 00:00`, and takes nothing from it.
 - A dated entry applies until one with a later date does, and replaces one with the same date.
 - An event more than five minutes ahead of the server's clock is refused. None is too old.
+- The coordinator gets `ERR void` for any void event, even one that never arrived. That comes before `ERR future` and `ERR quota`, since sending it later wouldn't help.
 - A tablet sends an event again after `ERR future`. Its times are otherwise taken on trust.
 - A tablet may report people and rooms that aren't entered. A faulty one can then make accounts `too_big`, on that day and later ones, until its events are voided.
 - A tablet isn't told what another door sent. For such an event it gets a plain `OK`, which counts toward its quota.

@@ -136,7 +136,9 @@ The rule for mixed ages is one of these:
 - `majority`: the ratio that the most children have applies to all. In a tie, the stricter does.
 - `weighted`: a child at 1:3 takes a third of an adult, and so on, and the total is rounded up.
 
-A write gets `OK` once it's on disk. A repeated event gets `OK duplicate`, but a tablet is only told of its own repeats, so that it can't learn what another door saw. Voiding an event that hasn't arrived gets `OK unseen`. A read gets `OK n` and then n lines. A refusal is `ERR word explanation`. A read that needs more than 1 GB of memory or a minute of computing gets `ERR too_big`. That can happen if a faulty tablet makes up thousands of rooms or children, and voiding those events mends it. A summary can also be too big because it has too many days, so its refusal suggests fewer.
+A write gets `OK` once it's on disk. A repeated event gets `OK duplicate`, but a tablet is only told of its own repeats, so that it can't learn what another door saw. Voiding an event that hasn't arrived gets `OK unseen`. A void is for good, so if the coordinator sends a void event, she gets `ERR void` and nothing is saved. To put it back, send it with a slightly different time, such as a second later. A tablet isn't told that an event is void.
+
+A read gets `OK n` and then n lines. A refusal is `ERR word explanation`. A read that needs more than 1 GB of memory or a minute of computing gets `ERR too_big`. That can happen if a faulty tablet makes up thousands of rooms or children, and voiding those events mends it. A summary can also be too big because it has too many days, so its refusal suggests fewer.
 
 **A tablet should keep each event until it gets an `OK`.** Sending it again is always safe, so do that later after no reply, `ERR down`, `ERR quota` or `ERR future`. The server closes the connection after `ERR down`, `unauthorized`, `unknown` and `too_long`, and after an hour of silence.
 
@@ -177,6 +179,7 @@ So the cover is proved safe, but not the best possible. It can name an adult who
 **Writes,** for every request:
 - No write removes or alters a saved event, or brings a void one back. That's also checked at each write.
 - An event is added or voided when an accepted request asks for that, and not otherwise. Which events are saved, and which are void, doesn't depend on the order of the accepted requests, or on repeats.
+- If the coordinator is told `OK` for an event, it's saved and isn't void. She's refused with `ERR void` just when it is void, and then nothing changes.
 - A child's date of birth stays as it is until a request asks to forget that child, and an entry with another date is refused.
 - A write only gets an `OK` to send once its command has run, and the store has said that the change is saved.
 - A tablet's event is accepted unless it's more than five minutes ahead, the tablet's quota is used up, or the store fails. No other sender can use up anyone's quota.

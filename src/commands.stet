@@ -28,6 +28,13 @@ pub fn run(edit state: State, command: Command, role: Role, sender: Str, now: Mo
     state.log.standing(event) is :live
   }
 
+  // If it's void she's told so, and nothing is saved. No other request gets that refusal.
+  claim (fails :void)
+    == (role is :coordinator
+      and command is :record(event)
+      and (old state).log.standing(event) is :void)
+  claim if fails :void { identical(state, old state) }
+
   // What a tablet is told, now or later, follows from the clock and from what that tablet has sent.
   // So it shows nothing of the log or the register.
   spec today = time.date(now)
@@ -73,6 +80,7 @@ pub fn run(edit state: State, command: Command, role: Role, sender: Str, now: Mo
   var reply = "OK\n"
   match command {
     :record(event) => {
+      if role is :coordinator and state.log.is_void(event) { fail Rejection.void }
       if event.at > now + max_clock_lead { fail Rejection.future }
       is_new_to_log = state.log.add(event)
       is_new = if role is :tablet { state.receipts.add(sender, event) } else { is_new_to_log }

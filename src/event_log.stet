@@ -51,6 +51,12 @@ pub spec fn EventLog.standing(self, event: Event) -> Standing {
   if entry.is_void { :void } else { :live }
 }
 
+pub fn EventLog.is_void(self, event: Event) -> Bool {
+  claim result == (@standing(event) is :void)
+
+  @entries.get(key_of(event)) is some(entry) and entry.is_void
+}
+
 // Returns false if the log already has the event.
 pub fn EventLog.add(edit self, event: Event) -> Bool {
   claim result == ((old self).standing(event) is :absent)

@@ -1,12 +1,29 @@
 import server/saved_state
-import ./helpers { account_of, centre, enter, send }
+import ./helpers { centre, enter, send, send_from_tablet }
 
 test "a voided event counts for nothing, even if it arrives afterward or is sent again" {
   wrong = "LEAVE @09:00 b1"
   lines = each("{wrong}\nVOID {wrong}", "VOID {wrong}\n{wrong}", "{wrong}\nVOID {wrong}\n{wrong}")
-  date = each("2027-01-07", "2027-01-08")
-  expect account_of("ARRIVE @08:00 b1 red\n{lines}", date)
-    == account_of("ARRIVE @08:00 b1 red", date)
+  var state = centre()
+  enter(edit state, "ARRIVE @08:00 b1 red")
+  request = "ACCOUNT {each("2027-01-07", "2027-01-08")}"
+  before = send(edit state, request)
+  for line in lines.lines() {
+    if line == wrong {
+      expect send_from_tablet(edit state, line).starts_with("OK")
+    } else {
+      enter(edit state, line)
+    }
+  }
+
+  expect send(edit state, request) == before
+}
+
+test "the coordinator is told that an event is void, even if it never arrived or is still to come" {
+  var state = centre()
+  event = "LEAVE {each("2027", "2028")}-01-07T09:00:00Z b1"
+  expect send(edit state, "VOID {event}") == "OK unseen"
+  expect send(edit state, event) fails :void
 }
 
 test "a voided event stays on record" {

@@ -351,8 +351,12 @@ test "a sample day that's read back from the disk gives the model's account" (se
     replies = ask(day.steps.map(step => step.line()).join("\n"))
     expect replies.lines().size == day.steps.size
     for i, reply in replies.lines() {
-      is_refused = model.reuses_a_name(day.steps[i], day.steps[..i])
-      expect reply.starts_with(if is_refused { "ERR name_taken " } else { "OK" })
+      if day.steps[i] is :tap(tap) and day.steps[..i].has(:void(tap)) {
+        expect reply.starts_with("ERR void ")
+      } else {
+        is_refused = model.reuses_a_name(day.steps[i], day.steps[..i])
+        expect reply.starts_with(if is_refused { "ERR name_taken " } else { "OK" })
+      }
     }
 
     power_loss()

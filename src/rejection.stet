@@ -13,6 +13,7 @@ pub table Rejection | ends_connection: Bool | explanation: Str {
   bad_ratios        | false                 | "give a rule, then MONTHS:CHILDREN (1 to 40) from 0 months"
   name_taken        | false                 | "a child and an adult can't share a name"
   child_exists      | false                 | "a child has that name, so use another, or FORGET the name first if its entry was wrong"
+  void              | false                 | "a void is for good, so to put that event back, send it with a slightly different time"
   no_ratios         | false                 | "no RATIOS apply on that day"
   future            | false                 | "that is still to come, by the server's clock"
   quota             | false                 | "this sender has written too much today, so send it again tomorrow"
