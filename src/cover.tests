@@ -83,6 +83,30 @@ test "one room's cover isn't completed by taking away another's" {
   expect account.lines().count(line => line.contains("partial cover: ")) == 2
 }
 
+test "an adult whom the others make needless goes to another room" {
+  var state = State {}
+  enter(edit state, """
+    RATIOS 2027-01-04 strictest 0:1
+    CLOSING 2027-01-04 10:00
+    ROOM 2027-01-04 red first-aid lead meds sen
+    ROOM 2027-01-04 blue
+    ROOM 2027-01-04 office
+    ADULT 2027-01-04 ann meds sen
+    ADULT 2027-01-04 bea first-aid sen
+    ADULT 2027-01-04 cy lead meds
+    ADULT 2027-01-04 dee
+    ARRIVE @09:00 dee blue
+    """)
+  for adult in ["ann", "bea", "cy"] { enter(edit state, "ARRIVE @09:00 {adult} office") }
+  for child in ["lou", "max", "ned"] { enter(edit state, hour_in("blue", child)) }
+  enter(edit state, hour_in("red", "kit"))
+
+  expect send(edit state, "ACCOUNT 2027-01-07").lines().filter(line => line.contains("cover"))
+    == ["      partial cover: ann from office", "      cover: bea from office, cy from office"]
+  expect send(edit state, "SUMMARY 2027-01-07 2027-01-07")
+    .contains("after cover:\n  09:00-09:30 1 adult on 1 day\n  09:30-10:00 1 adult on 1 day\n")
+}
+
 // ## Unattended rooms
 
 // The requests that fill a room for an hour. The room and each adult is a name and then any
