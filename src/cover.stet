@@ -29,6 +29,7 @@ pub fn shortages(all_rooms: [Room]) -> List<Shortage> {
   claim sends_spare_adults_once(result)
   claim leaves_no_lender_short(result, all_rooms)
   claim says_which_covers_are_enough(result)
+  claim sends_nobody_needlessly(result)
   claim leaves_no_help_unused(result, all_rooms)
   claim puts_unattended_rooms_first(result)
 

@@ -5,7 +5,7 @@ import ./cover
 import ./names { Name }
 import ./rooms { Adult, Room }
 
-const qualifications: List<Name> = ["first-aid", "lead", "medic"]
+const qualifications: List<Name> = ["first-aid", "lead", "medic", "sen", "swim", "van"]
 
 // A set of qualifications has a bit for each. A room that needs no adult has no children.
 data Need { adults: Size, children: Size, qualifications: Int }
@@ -33,6 +33,20 @@ fn Centre.draw_stretched(edit rng: Rng) -> Centre {
   centre.needs[1] = Need { adults: 1, children: 1, qualifications: 7 }
   for edit person in centre.people {
     if person.room > 2 { person.room = 1 }
+  }
+
+  centre
+}
+
+// The first room needs every qualification, and the second can lend most of the adults. What they
+// hold overlaps, so one who looks the most useful may turn out not to be needed.
+fn Centre.draw_demanding(edit rng: Rng) -> Centre {
+  var centre = Centre.draw(edit rng)
+  centre.needs[0] = Need { adults: 1 + rng.below(3), children: 3, qualifications: 63 }
+  centre.needs[1] = Need { adults: 0, children: 0, qualifications: 0 }
+  for edit person in centre.people {
+    person.holds = (1 << rng.below(2)) | (4 << rng.below(2)) | (16 << rng.below(2))
+    if rng.below(4) > 0 { person.room = 1 }
   }
 
   centre
@@ -126,7 +140,7 @@ fn sample_centres(seed: Int) -> List<Centre> {
   var rng = random.new(seed)
   List.filled_by(100, i => {
     if i < 50 { Centre.draw(edit rng) } else { Centre.draw_stretched(edit rng) }
-  })
+  }) + List.filled_by(50, _ => Centre.draw_demanding(edit rng))
 }
 
 test "as many unattended rooms get an adult as can, in their order" (seed: Int) {
@@ -155,16 +169,14 @@ test "a room goes without full cover only if another room would have to lose by 
   }
 }
 
-test "each suggested adult makes up something that those before them didn't" (seed: Int) {
-  var centres = sample_centres(seed)
-  for edit centre in centres {
-    for shortage in cover.shortages(centre.rooms()) {
-      room = number_of(shortage.room.name)
-      for helper in shortage.cover.suggested {
-        before = centre.lack_in(room)
-        centre.people[number_of(helper.adult.name)].room = room
-        expect centre.lack_in(room) != before
-      }
+test "no suggested adult could be left out without their room lacking more" (seed: Int) {
+  for centre in sample_centres(seed) {
+    helped = centre.with_cover()
+    for i, person in helped.people {
+      if person == centre.people[i] { continue }
+      var without = copy helped
+      without.people[i] = centre.people[i]
+      expect without.lack_in(person.room) != helped.lack_in(person.room)
     }
   }
 }

@@ -8,6 +8,7 @@ pub spec fn are_right(found: [Shortage], all_rooms: [Room]) -> Bool {
     and sends_spare_adults_once(found)
     and leaves_no_lender_short(found, all_rooms)
     and says_which_covers_are_enough(found)
+    and sends_nobody_needlessly(found)
     and leaves_no_help_unused(found, all_rooms)
     and puts_unattended_rooms_first(found)
 }
@@ -64,6 +65,16 @@ pub spec fn says_which_covers_are_enough(found: [Shortage]) -> Bool {
   every shortage in found {
     staying_in(shortage.room, found) == shortage.room.adults
       and shortage.cover.is_complete == shortage.room.is_staffed_by(shortage.staff_with_cover())
+  }
+}
+
+// No suggested adult could be left out without their room lacking more.
+pub spec fn sends_nobody_needlessly(found: [Shortage]) -> Bool {
+  every shortage in found {
+    every helper in shortage.cover.suggested {
+      others = shortage.cover.suggested.filter(other => other != helper).map(other => other.adult)
+      shortage.room.would_gain_from(helper.adult, shortage.room.adults + others)
+    }
   }
 }
 

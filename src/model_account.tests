@@ -87,6 +87,8 @@ fn expect_fair_suggestions(expected: Model, slots: [Slot]) {
 
     helped = staying[i].joined_by(slot.loans().map(loan => loan.adult))
     expect slot.loans().all(loan => slot.spare.has(loan))
+    expect slot.loans()
+      .all(loan => expected.lacks(helped.without([loan.adult])) != expected.lacks(helped))
     expect expected.spare_for(helped, staying).is_empty()
     expect slot.suggestion.cut(':').0
       == if slot.spare.is_empty() {
