@@ -18,6 +18,7 @@ None.
 12. Nobody staffs a room, or is offered as cover, after they're taken to have left.
 13. A closing time changes nothing about who counts before it, or about a day that has none.
 14. Whenever an adult who counts in a room comes in again, that day's account has a check.
+15. No suggested adult could be left out without their room lacking more.
 
 ## Other rules
 - The coordinator chooses among the three rules for mixed ages.
@@ -40,6 +41,7 @@ None.
 - A room with no children is never short, and can lend all of its adults.
 - Cover never comes from a room that's short itself, or from an adult on a break, and is never a swap.
 - Among the choices that put unattended rooms first, as README.md describes, missing qualifications are supplied first, and then the room that's nearest to having enough adults. One room's cover is never completed at another's cost.
+- An adult whom the others sent to a room make needless is free for other rooms. If any one of several could be left out, the first that was chosen is.
 - Stretches are exact, and are shown to the second. A minute on the clock counts as short if any part of it was.
 - A day runs between midnights in `--zone`. On a day when the clocks change, its times are shown with their offsets.
 - Today's account runs up to the present. An account is never final, since a late event changes it.

@@ -57,7 +57,7 @@ toddlers: never short
 check: cy was never signed out
 ```
 
-All the `cover` lines for one time can be followed together, across rooms. Where there was a choice, a line `could spare any one of` names every adult who could have gone if nobody else did, and would have made up at least part of the lack. Here cy would have met the ratio, but has no first aid. A `check` line marks where the account rests on a guess.
+All the `cover` lines for one time can be followed together, across rooms, and each adult in one makes up something that the others don't. Where there was a choice, a line `could spare any one of` names every adult who could have gone if nobody else did, and would have made up at least part of the lack. Here cy would have met the ratio, but has no first aid. A `check` line marks where the account rests on a guess.
 
 If an adult has an `ARRIVE` or a `RETURN` while they still count in a room, they may have missed a tap. They go on counting in between, so the room may have been short after all. Sending the missing `LEAVE` or `BREAK` mends that, and removes the check:
 
@@ -160,9 +160,10 @@ The proofs cover the working out. Reading a request's line, looking up a day's r
 - Only spare adults are suggested, and nobody twice. With all the suggestions followed at once, no room that lends an adult is short. The search checks each loan before it makes it.
 - While the suggestions leave a room unattended, they send adults only to unattended rooms that come ahead of it, and one to each. That holds at the search's limit too.
 - A cover is marked complete if, and only if, its room then has enough.
+- No suggested adult could be left out without their room lacking more, in numbers or qualifications.
 - Once the suggestions are followed, no adult who wasn't suggested could be spared to help a room that's still short.
 
-So the cover is proved safe, but not the best possible. It can name an adult whom the room turns out not to need, and who could have helped another.
+So the cover is proved safe, but not the best possible. Another choice of adults might have covered a room with fewer, or made up more.
 
 **A closing time,** in that account (src/closing_rules.stet and src/account_rules.stet):
 - Closing is the day's first moment at which the clocks show that time or later.
@@ -190,7 +191,7 @@ It's only tested that the coordinator's writes are accepted, and that her ratios
 - Only the coordinator's requests void an event, change an entry or run a query.
 - Unless the store fails, a tablet's reply depends only on the clock, its quota and the record of what it has sent before. It's only tested that each tablet has its own record, which is what hides other doors' events from it. How long a reply takes isn't covered.
 
-The proofs take the store and the time zones on trust, and don't show that a request never panics.
+The proofs take the store and the time zones on trust, and don't show that a request always ends, or never panics.
 
 ## What's only tested or checked
 - **Before the account's proof:** reading a line, finding a day's bounds and its events, leaving out the void ones, finding each person's last earlier events, choosing the dated entries, and counting a child's months. That the events found are in order and within the day is checked on every account.
@@ -199,7 +200,7 @@ The proofs take the store and the time zones on trust, and don't show that a req
 - **In a summary:** which days it takes, its refusals, which half hour the local clock shows at a moment, the unattended minutes, the counts of days and weekdays, the checks and the words. Summaries of up to a week around the random days are compared line for line with a slow model's.
 - That the whole text of an account or a summary is the same in any arrival order, down to the choice among spare adults, is tested on those days.
 - Other tests cover tokens, that a command is given the store's own data and clock, `SETUP`, sending the replies, callers who act at once, and that a confirmed event survives crashes and disk faults.
-- Random small centres are compared with every way of moving their adults. That tests that as many unattended rooms get an adult as can, that each suggested adult makes up something that those named before them didn't, and that a room only goes without full cover if another room would have to lose by it.
+- Random small centres are compared with every way of moving their adults. That tests that as many unattended rooms get an adult as can, that no suggested adult is needless, and that a room only goes without full cover if another room would have to lose by it.
 
 The search for full cover does a fixed amount of work for each moment, and is skipped if the rooms need more than 64 different qualifications. So where many rooms are short at once, it can still give a `partial cover` or none when another choice would have been enough. The search for the adults whom a room has to keep has the same limit on work, and skips a room that needs more than 64. So a room that needs many qualifications can lend to fewer unattended rooms than it might have.
 

@@ -39,7 +39,8 @@ pub fn shortages(all_rooms: [Room]) -> List<Shortage> {
   spare = Frozen.of(spare_adults(all_rooms))
   in_order = in_order_of_demand(spare.value, all_rooms)
   draft = cover_draft.propose(all_rooms, in_order)
-  loans = suggest(all_rooms, in_order, cover_search.improve(all_rooms, draft) else draft)
+  loans =
+    suggest_only_needed(all_rooms, in_order, cover_search.improve(all_rooms, draft) else draft)
 
   found = short.map(room => Shortage { room, cover: cover_for(room, spare, loans) })
   proof nobody_is_sent_twice(found, all_rooms, loans)
@@ -88,6 +89,46 @@ fn spare_adults(all_rooms: [Room]) -> List<Helper> {
   }
 
   spare
+}
+
+// A later loan can make an earlier one needless. Taking that back frees an adult, or lets their
+// room lend another, so this keeps the other loans and looks for more. It ends, since no round adds
+// to what a room lacks, and each either lessens that or leaves fewer loans.
+fn suggest_only_needed(all_rooms: [Room], spare: [Helper], take plan: List<Loan>) -> List<Loan> {
+  proved require rooms.are_separate(all_rooms)
+  proved require every helper: Helper { spare.has(helper) == is_spare(helper, all_rooms) }
+
+  loop {
+    loans = suggest(all_rooms, spare, plan)
+    needless = needless_loan(all_rooms, loans) else return loans
+    plan = loans.filter(loan => loan != needless)
+  }
+}
+
+fn needless_loan(all_rooms: [Room], loans: [Loan]) -> Loan? {
+  claim if result is none {
+    every room in all_rooms { needs_each(room, sent_to(room.name, loans)) }
+  }
+
+  for room in all_rooms {
+    sent = loans.filter(loan => loan.to == room.name).map(loan => loan.helper)
+    if needless_helper(room, sent) is some(helper) { return Loan { helper, to: room.name } }
+  }
+
+  none
+}
+
+// One of those sent who makes up nothing, in numbers or qualifications, that the others don't.
+fn needless_helper(room: Room, sent: [Helper]) -> Helper? {
+  claim if result is none { needs_each(room, sent) }
+
+  prove every helper in sent { sent.count(other => other != helper) < sent.size }
+  if sent.size <= room.missing_adults() { return none }
+  lacking = room.missing_qualifications()
+  sent.first_where(helper => not lacking.any(needed => {
+    helper.adult.holds.has(needed)
+      and sent.all(other => other == helper or not other.adult.holds.has(needed))
+  }))
 }
 
 // Shares the spare adults among all the short rooms. It makes the loans in `plan`, and then the

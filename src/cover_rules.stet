@@ -70,11 +70,13 @@ pub spec fn says_which_covers_are_enough(found: [Shortage]) -> Bool {
 
 // No suggested adult could be left out without their room lacking more.
 pub spec fn sends_nobody_needlessly(found: [Shortage]) -> Bool {
-  every shortage in found {
-    every helper in shortage.cover.suggested {
-      others = shortage.cover.suggested.filter(other => other != helper).map(other => other.adult)
-      shortage.room.would_gain_from(helper.adult, shortage.room.adults + others)
-    }
+  every shortage in found { needs_each(shortage.room, shortage.cover.suggested) }
+}
+
+pub spec fn needs_each(room: Room, sent: [Helper]) -> Bool {
+  every helper in sent {
+    others = sent.filter(other => other != helper).map(other => other.adult)
+    room.would_gain_from(helper.adult, room.adults + others)
   }
 }
 
