@@ -95,9 +95,15 @@ check: cy was never signed out, and is taken to have left at 18:00
 ```
 
 - **It's only a guess: someone who went home earlier still counts until closing.** It adds nothing to `EVENTS`, and sending the real `LEAVE` replaces it.
-- An adult with an event that day at or after closing was there late, and counts as if there were no closing time. So someone who stays past midnight should tap once after closing. Void events don't count.
+- An adult with an event that day at or after closing was there late, and counts as if there were no closing time. Void events don't count.
 - A child is never taken to have left, and nor is someone who isn't entered.
 - Today's account has the check once closing has passed. If the clocks change, closing is the day's first moment at which they show that time or later.
+
+## Take care
+- **Someone who works past midnight has to tap after closing, and again at midnight.** Otherwise they're taken to have left at closing, and an adult only counts on a day from their first tap in it. A `MOVE` to their own room will do after closing, and an `ARRIVE` at midnight.
+- **`FORGET` isn't for staff who have left.** It removes all of their entries, so they'd count as a child on every day that they worked. Just leave them entered.
+- **A second adult with the same name overwrites the first.** Her `ADULT` line reads as new qualifications for the first, and the two count as one person. Give a second Ann a name such as `ann-b`.
+- **Changing `--zone` changes past accounts,** since it moves each day's midnights and closing time. The server doesn't remember its zone, so always start it with the same one.
 
 ## The protocol
 A request is a line of words, of up to 1,024 bytes. The first has to be `AUTH tablet TOKEN` or `AUTH coordinator TOKEN`. Except in `CLOSING`, a time is in RFC 3339 with its offset, and a date is `YYYY-MM-DD`. A name is 1 to 64 ASCII letters, digits, dots, dashes or underscores, and its case is ignored.
