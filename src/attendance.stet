@@ -90,21 +90,9 @@ pub proof fn what_is_left_open_is_enough(kept: [Event], history: [Event], later:
 
   prove every event in kept { history.has(event) }
   prove every event in kept + later { (history + later).has(event) }
-  prove every event in history {
-    if is_left_open(event, history + later) { is_left_open(event, history) }
-  }
-
   prove every event: Event {
     if is_left_open(event, history + later) {
       (kept + later).has(event) and whereabouts.is_latest(event, event.person, :child, kept + later)
-    }
-  }
-
-  prove every event: Event {
-    every room: Name {
-      if whereabouts.is_in(room, event.person, :child, history + later) {
-        whereabouts.is_in(room, event.person, :child, kept + later)
-      }
     }
   }
 }

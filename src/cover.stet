@@ -122,7 +122,6 @@ fn needless_loan(all_rooms: [Room], loans: [Loan]) -> Loan? {
 fn needless_helper(room: Room, sent: [Helper]) -> Helper? {
   claim if result is none { needs_each(room, sent) }
 
-  prove every helper in sent { sent.count(other => other != helper) < sent.size }
   if sent.size <= room.missing_adults() { return none }
   lacking = room.missing_qualifications()
   sent.first_where(helper => not lacking.any(needed => {

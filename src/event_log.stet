@@ -64,6 +64,7 @@ pub fn EventLog.add(edit self, event: Event) -> Bool {
     @standing(other) == if result and other == event { :live } else { (old self).standing(other) }
   }
 
+  // The write can't touch another event's row.
   prove every other: Event { (key_of(other) == key_of(event)) == (other == event) } by {
     each_event_has_its_own_key(other, event)
   }
@@ -82,6 +83,7 @@ pub fn EventLog.void(edit self, event: Event) -> VoidOutcome {
     @standing(other) == if other == event { :void } else { (old self).standing(other) }
   }
 
+  // The write can't touch another event's row.
   prove every other: Event { (key_of(other) == key_of(event)) == (other == event) } by {
     each_event_has_its_own_key(other, event)
   }

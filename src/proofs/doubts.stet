@@ -48,7 +48,6 @@ proof fn earlier_instants_decide(
 
   if so_far.kind is :adult {
     earlier = events.filter(event => event.at < instants[done][0].at)
-    prove so_far.has_followed(person, earlier)
     prove every room: Name {
       so_far.counts_in(room) == whereabouts.is_in(room, person, :adult, earlier)
     } by {
