@@ -191,7 +191,7 @@ So the cover is proved safe, but not the best possible. Another choice of adults
 - A write only gets an `OK` to send once its command has run, and the store has said that the change is saved.
 - A tablet's event is accepted unless it's more than five minutes ahead, the tablet's quota is used up, or the store fails. No other sender can use up anyone's quota.
 
-It's only tested that the coordinator's writes are accepted, and that her ratios, closing times, rooms and adults are saved as she gave them. So is the date in `OK until`, on random entries.
+It's only tested that the coordinator's writes are accepted, and that her ratios, closing times, rooms and adults are saved as she gave them. The date in `OK until` is also only tested, on random entries.
 
 **Access,** given the role that a caller signed in with:
 - Only the coordinator's requests void an event, change an entry or run a query.
@@ -212,4 +212,4 @@ The search for full cover does a fixed amount of work for each moment, and is sk
 
 The account of 40 rooms and 10,000 events takes about a second (test/busy_day.py), or about five if half of the rooms are short all day (test/short_staffed_day.py). The limit on a read's memory is tested in test/flooded_day.py.
 
-A summary is one read, and takes about as long as its accounts together. A year of four rooms and 200 events a day takes two or three seconds and under 50 MB (test/busy_year.py). People who left before it begins add little, however often they came: about half a second for 6,000 former children and 600 former staff (there, and in test/old_visits.py). A year of 40 rooms and 2,000 events a day takes about the whole minute, so if a large centre gets `ERR too_big`, ask for fewer days.
+A summary is one read, and takes about as long as its accounts together. A year of four rooms and 200 events a day takes about half a second and under 50 MB (test/busy_year.py). People who left before it begins add little, however often they came: about half a second for 6,000 former children and 600 former staff (there, and in test/old_visits.py). A year of 40 rooms and 2,000 events a day takes half a minute or more, so if a large centre gets `ERR too_big`, ask for fewer days.
