@@ -1,4 +1,5 @@
-import ./helpers { centre, enter, send }
+import ./helpers { centre, enter, one_of_each, send }
+import ./state { State }
 
 fn who(events: Str, at: Str = "2027-01-07T12:00:00Z") -> List<Text> {
   var state = centre()
@@ -49,4 +50,29 @@ test "children whose names begin alike are all carried over" {
     "ARRIVE @08:00 al red\nARRIVE @08:00 al-b red\nARRIVE @08:00 ali red",
     "2027-01-08T12:00:00Z",
   ).size == 3
+}
+
+test "WHO answers for a day that has no account" {
+  var state = State {}
+  enter(edit state, one_of_each.lines()[1..].join("\n"))  // all but the ratios
+  enter(edit state, "ARRIVE 2027-01-04T09:00:00Z ann red\nARRIVE 2027-01-04T09:00:00Z kit red")
+  expect send(edit state, "WHO 2027-01-04T12:00:00Z") == "OK 2\nred child kit\nred adult ann"
+  expect send(edit state, "ACCOUNT 2027-01-04") fails :no_ratios
+  expect send(edit state, "WHO 2200-01-01T12:00:00Z") == "OK 1\nred child kit"
+  expect send(edit state, "ACCOUNT 2200-01-01") fails :future
+}
+
+test "a stranger who was never signed out is carried over until they're entered as an adult" {
+  var state = State {}
+  enter(edit state, "{one_of_each}\nARRIVE 2027-01-04T23:00:00Z zed red\nADULT 2027-01-06 zed")
+  expect send(edit state, "WHO 2027-01-05T23:59:59Z") == "OK 1\nred child zed"
+  expect send(edit state, "WHO 2027-01-06T00:00:00Z") == "OK 0"
+
+  summary = send(edit state, "SUMMARY 2027-01-04 2027-01-07")
+  expect summary.lines().has("red: short in 1,500 minutes on 2 days, unattended in 1,500 minutes")
+  expect summary.lines().last_items(3).join("\n") == """
+    check: zed isn't entered for this day, so counts as a child at the strictest ratio (2 days, first 2027-01-04)
+    check: zed was never signed out (2 days, first 2027-01-04)
+    check: zed still counts as present from an earlier day (1 day, first 2027-01-05)
+    """
 }

@@ -1,5 +1,5 @@
 import tzdata
-import ./helpers { enter }
+import ./helpers { enter, one_of_each }
 import ./protocol
 import ./queries
 import ./state { State }
@@ -97,6 +97,23 @@ test "an adult with an event at closing was there late" {
   centre = nursery("{left_alone}\nMOVE 2027-01-04T18:00:00Z bea office")
   expect centre.lines_of("cover") == ["cover: bea from office"]
   expect centre.lines_of("check") == ["check: bea was never signed out"]
+}
+
+test "an adult who taps after closing, and again at midnight, counts all night" {
+  var centre = State {}
+  enter(edit centre, """
+    {one_of_each}
+    ARRIVE 2027-01-04T09:00:00Z ann red
+    ARRIVE 2027-01-04T09:00:00Z kit red
+    MOVE 2027-01-04T18:30:00Z ann red
+    ARRIVE 2027-01-05T00:00:00Z ann red
+    LEAVE 2027-01-05T00:30:00Z ann
+    LEAVE 2027-01-05T00:30:00Z kit
+    """)
+  expect centre.ask("ACCOUNT 2027-01-04")[2..]
+    == ["red: never short", "check: ann was never signed out", "check: kit was never signed out"]
+  expect centre.ask("ACCOUNT 2027-01-05")[2..]
+    == ["red: never short", "check: kit still counts as present from an earlier day"]
 }
 
 test "a break leaves an adult signed in, even if a departure shares its instant" {

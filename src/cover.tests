@@ -1,4 +1,4 @@
-import ./helpers { account_of, enter, hour_in, send }
+import ./helpers { account_of, enter, hour_in, one_of_each, send }
 import ./state { State }
 
 // The account's lines about cover, when these people are in these rooms from 08:00.
@@ -105,6 +105,35 @@ test "an adult whom the others make needless goes to another room" {
     == ["      partial cover: ann from office", "      cover: bea from office, cy from office"]
   expect send(edit state, "SUMMARY 2027-01-07 2027-01-07")
     .contains("after cover:\n  09:00-09:30 1 adult on 1 day\n  09:30-10:00 1 adult on 1 day\n")
+}
+
+test "an adult who was needless is sent once the one who made them so has left" {
+  var state = State {}
+  enter(edit state, """
+    {one_of_each}
+    ROOM 2027-01-04 red first-aid lead meds sen
+    ADULT 2027-01-04 ann meds sen
+    ADULT 2027-01-04 bea first-aid sen
+    ADULT 2027-01-04 cy lead meds
+    ARRIVE 2027-01-04T09:00:00Z ann office
+    ARRIVE 2027-01-04T09:00:00Z bea office
+    ARRIVE 2027-01-04T09:00:00Z cy office
+    ARRIVE 2027-01-04T09:00:00Z kit red
+    LEAVE 2027-01-04T09:30:00Z bea
+    LEAVE 2027-01-04T10:00:00Z ann
+    LEAVE 2027-01-04T10:00:00Z cy
+    LEAVE 2027-01-04T10:00:00Z kit
+    """)
+  expect send(edit state, "ACCOUNT 2027-01-04").lines()[3..].join("\n") == """
+    red: short in 60 minutes
+      SHORT 09:00-10:00 (60 minutes)
+        09:00-10:00 1 child with no adult; lacks 1 adult, first-aid, lead, meds, sen
+          09:00-09:30 cover: bea from office, cy from office
+          09:30-10:00 partial cover: ann from office, cy from office
+          could spare any one of: ann from office, bea from office (09:00-09:30), cy from office
+    """
+  expect send(edit state, "SUMMARY 2027-01-04 2027-01-04")
+    .ends_with("after cover:\n  09:30-10:00 1 adult on 1 day; with first-aid")
 }
 
 // ## Unattended rooms

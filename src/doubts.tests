@@ -1,4 +1,4 @@
-import ./helpers { account_of, enter, send, send_from_tablet }
+import ./helpers { account_of, enter, one_of_each, send, send_from_tablet }
 import ./state { State }
 
 fn checks(events: Str, date: Str = "2027-01-07") -> List<Text> {
@@ -107,4 +107,28 @@ test "coming in again is only pointed out for an adult who still counted in a ro
   var centre = nursery("LEAVE @16:30 kit\nLEAVE @17:00 ann\n{events}")
   account = send(edit centre, "ACCOUNT 2027-01-07")
   expect account.lines().filter_map(line => line.strip_prefix("check: ")).join("\n") == expected
+}
+
+test "one adult's checks are in order of time, and events that disagree end a stay in a room" {
+  var centre = State {}
+  enter(edit centre, """
+    {one_of_each}
+    ARRIVE 2027-01-04T09:00:00Z ann red
+    ARRIVE 2027-01-04T09:00:00Z kit red
+    LEAVE 2027-01-04T16:00:00Z kit
+    RETURN 2027-01-04T10:00:00Z ann red
+    BREAK 2027-01-04T11:00:00Z ann
+    RETURN 2027-01-04T11:00:00Z ann red
+    RETURN 2027-01-04T11:30:00Z ann red
+    ARRIVE 2027-01-04T15:00:00Z ann red
+    """)
+  account = send(edit centre, "ACCOUNT 2027-01-04")
+  expect account.lines().filter(line => line.contains("SHORT"))
+    == ["  SHORT 11:00-11:30 (30 minutes)"]
+  expect account.lines().filter(line => line.starts_with("check")) == [
+    "check: ann came in again at 10:00, so may have been away since 09:00",
+    "check: ann has events at 11:00 that disagree, so counts in no room until the next",
+    "check: ann came in again at 15:00, so may have been away since 11:30",
+    "check: ann was never signed out, and is taken to have left at 18:00",
+  ]
 }

@@ -72,3 +72,13 @@ pub fn account_of(lines: Str, date: Str = "2027-01-07") -> Text {
   enter(edit state, lines)
   send(edit state, "ACCOUNT {date}").lines()[1..].join("\n")
 }
+
+// The entries of a centre with one adult and one child, which closes at 18:00.
+pub const one_of_each = """
+  RATIOS 2027-01-04 strictest 0:3
+  CLOSING 2027-01-04 18:00
+  ROOM 2027-01-04 red
+  ROOM 2027-01-04 office
+  ADULT 2027-01-04 ann
+  CHILD kit 2026-05-14
+  """

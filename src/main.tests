@@ -4,8 +4,9 @@ import random
 import tasks
 import server/scenarios {
   checkpoint, close, power_loss, send_sigterm, set_disk_fault, start, write_bytes,
+  write_bytes_until,
 }
-import ./helpers { hour_in }
+import ./helpers { hour_in, one_of_each }
 import ./model { Model }
 import ./model_account
 import ./sample_days { SampleDay }
@@ -297,6 +298,49 @@ test "a closing time that's refused changes nothing, and leaves the connection o
     expect replies.lines()[6].starts_with("ERR arguments ")
     expect send("door", "CLOSING 2027-01-04 17:00").starts_with("ERR forbidden ")
     expect ask("SETUP 2027-01-04") == "OK 1\nclosing 18:00"
+  })
+}
+
+test "a refused write, or forgetting a name that's nobody's, leaves the entries as they were" {
+  with_server(() => {
+    expect ask(one_of_each) == "OK\n".repeat(6).trim_end()
+    before = ask("SETUP 2027-01-04")
+    for (request, reply) in [
+      ("CHILD ann 2025-01-01", "ERR name_taken a child and an adult can't share a name"),
+      ("ADULT 2027-01-04 kit", "ERR name_taken a child and an adult can't share a name"),
+      (
+        "LEAVE 2027-01-04T09:00 kit",
+        "ERR bad_time write a time as 2027-01-07T08:30:00Z or 2027-01-07T09:30:00+01:00",
+      ),
+      ("FORGET red", "OK"),
+      ("FORGET nobody", "OK"),
+    ] {
+      expect ask(request) == reply
+    }
+
+    expect ask("SETUP 2027-01-04") == before
+  })
+}
+
+test "every accepted write but a duplicate counts toward the quota, and none past it is saved" {
+  with_server(() => {
+    departure = "LEAVE 2027-01-04T09:00:00Z kit"
+    expect ask("VOID {departure}\nROOM 2027-01-04 red") == "OK unseen\nOK"
+
+    // A scene doesn't read while it writes, so each half has to fit in the network's buffers.
+    requests = "{coordinator}\n" + "ROOM 2027-01-01 red\n".repeat(4_999)
+    expected = "OK\n" + "OK until 2027-01-04\n".repeat(4_999)
+    for half in ["first", "second"] {
+      replies = write_bytes_until(half, requests, 1m, it => it.bytes().size >= expected.size)
+      expect replies.bytes() == expected
+    }
+
+    expect ask("ROOM 2027-01-01 blue").starts_with("ERR quota ")
+    expect ask("VOID LEAVE 2027-01-04T10:00:00Z kit").starts_with("ERR quota ")
+    expect ask("VOID {departure}") == "OK duplicate"
+    expect ask(departure).starts_with("ERR void ")
+    expect ask("SETUP 2027-01-04") == "OK 1\nroom red"
+    expect ask("EVENTS 2027-01-04") == "OK 1\nVOID {departure}"
   })
 }
 
