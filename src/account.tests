@@ -5,6 +5,7 @@ import random
 import time
 import zone
 import ./helpers { enter, send }
+import ./lending { Helper }
 import ./queries
 import ./state { State }
 
@@ -119,7 +120,7 @@ fn Account.at(self, room: Int, minute: Int) -> Shortage? {
   spells.first()?.shortage
 }
 
-fn numbers(adults: [cover.Helper]) -> List<Int> {
+fn numbers(adults: [Helper]) -> List<Int> {
   adults.map(helper => helper.adult.name.to_int() else panic("people are numbered")).sorted()
 }
 

@@ -3,13 +3,9 @@ part cover_rules, proofs/cover
 
 import ./cover_draft
 import ./cover_search
+import ./lending { Helper, Loan }
 import ./names { Name }
 import ./rooms { Adult, Room }
-
-// An adult in another room.
-pub data Helper { adult: Adult, from: Name }
-
-pub data Loan { helper: Helper, to: Name }
 
 pub data Cover {
   suggested: List<Helper>,  // They can all go together, along with those suggested for other rooms.
@@ -58,8 +54,8 @@ fn cover_for(room: Room, spare: Frozen<List<Helper>>, loans: [Loan]) -> Cover {
       == (spare.has(helper) and room.would_gain_from(helper.adult, room.adults))
   }
 
-  suggested = loans.filter(loan => loan.to == room.name).map(loan => loan.helper)
-  helped = Room { ..room, adults: room.adults + suggested.map(helper => helper.adult) }
+  suggested = lending.helpers_for(room, loans)
+  helped = lending.with_helpers(room, suggested)
   Cover {
     suggested,
     is_complete: not helped.is_short(),
@@ -111,7 +107,7 @@ fn needless_loan(all_rooms: [Room], loans: [Loan]) -> Loan? {
   }
 
   for room in all_rooms {
-    sent = loans.filter(loan => loan.to == room.name).map(loan => loan.helper)
+    sent = lending.helpers_for(room, loans)
     if needless_helper(room, sent) is some(helper) { return Loan { helper, to: room.name } }
   }
 
@@ -250,7 +246,9 @@ fn next_match(plan: [Loan], helpers: [Helper], short: [Room]) -> (Size, Size)? {
     return (who, where_to)
   }
 
-  if waiting is some(where_to) { return (try best_helper(helpers, short[where_to]), where_to) }
+  if waiting is some(where_to) {
+    return (try lending.best_helper(helpers, short[where_to]), where_to)
+  }
 
   var matches = List<(Size, Size)>()
   for where_to, room in short {
@@ -267,11 +265,11 @@ fn next_match(plan: [Loan], helpers: [Helper], short: [Room]) -> (Size, Size)? {
     }
 
     if not room.is_short() { continue }
-    who = try best_helper(helpers, room)
+    who = try lending.best_helper(helpers, room)
     if room.is_helped_by(helpers[who].adult) { matches.push((who, where_to)) }
   }
 
-  matches.min_by(((who, where_to)) => rank(helpers[who], short[where_to]))
+  matches.min_by(((who, where_to)) => lending.rank(helpers[who], short[where_to]))
 }
 
 fn first_unattended(short: [Room]) -> Size? {
@@ -282,26 +280,4 @@ fn first_unattended(short: [Room]) -> Size? {
 
   at = try short.find_min_by(room => (not room.is_unattended(), room.place_in_queue()))
   if short[at].is_unattended() { at } else { none }
-}
-
-// The most useful loan has the least rank. It supplies the most qualifications, and then helps the
-// room that's nearest to having enough adults.
-pub fn rank(helper: Helper, room: Room) -> (Int, Size) {
-  (-room.gaps_filled_by(helper.adult), room.missing_adults())
-}
-
-// The first of the helpers who hold the most of what the room lacks.
-pub fn best_helper(helpers: [Helper], room: Room) -> Size? {
-  claim (result is none) == helpers.is_empty()
-  claim if result is some(who) {
-    who < helpers.size and every other in helpers {
-      if room.would_gain_from(other.adult, room.adults) {
-        room.would_gain_from(helpers[who].adult, room.adults)
-      }
-    }
-  }
-
-  lacking = room.missing_qualifications()
-  helpers.find_where(helper => lacking.all(needed => helper.adult.holds.has(needed)))
-    else helpers.find_min_by(helper => -lacking.count(needed => helper.adult.holds.has(needed)))
 }

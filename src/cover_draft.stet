@@ -1,7 +1,7 @@
 // A first choice of loans. It makes the most useful one each time, unless that would cost an
 // unattended room its adult. It only proposes them, and cover.stet checks each one.
-import ./cover { Helper, Loan }
 import ./cover_search
+import ./lending { Helper, Loan }
 import ./names { Name }
 import ./rooms { Room }
 
@@ -47,9 +47,9 @@ fn Draft.offer_for(self, to: Size) -> Offer? {
   room = @short[to]
   if not room.is_short() { return none }
   helpers = if @promised.has(room.name) { @untried[..] } else { @unreserved[..] }
-  helper = helpers[try cover.best_helper(helpers, room)]
+  helper = helpers[try lending.best_helper(helpers, room)]
   if not room.is_helped_by(helper.adult) { return none }
-  Offer { adult: helper.adult.name, to, rank: cover.rank(helper, room) }
+  Offer { adult: helper.adult.name, to, rank: lending.rank(helper, room) }
 }
 
 // A loan that's refused would be refused later too, so it isn't offered again.

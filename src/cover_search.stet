@@ -1,6 +1,6 @@
 // Looks for the fewest adults that a room has to keep, and for loans that fully cover more rooms
 // than the draft did. It only proposes them, and cover.stet checks each loan.
-import ./cover { Helper, Loan }
+import ./lending { Helper, Loan }
 import ./names { Name }
 import ./rooms { Room }
 
@@ -36,8 +36,8 @@ pub fn improve(all_rooms: [Room], loans: [Loan]) -> List<Loan>? {
     }
 
     skills = skills_of(room.missing_qualifications(), needed)
-    sent = loans.filter(loan => loan.to == room.name).map(loan => loan.helper.adult)
-    supplied = skills & skills_of(sent.flat_map(adult => adult.holds), needed)
+    sent = lending.helpers_for(room, loans)
+    supplied = skills & skills_of(sent.flat_map(helper => helper.adult.holds), needed)
     lacks.push(Lack { room: at, adults: room.missing_adults(), skills })
     made_up.push(Lack { room: at, adults: min(sent.size, room.missing_adults()), skills: supplied })
   }

@@ -1,9 +1,10 @@
 // Puts a day's account into words for the coordinator.
 import zone { Zone }
 import ./account { Account, Records, Spell }
-import ./cover { Cover, Helper }
+import ./cover { Cover }
 import ./days { Day }
 import ./doubts { Doubt }
+import ./lending { Helper }
 import ./rooms { Room }
 
 pub fn lines(records: Records, local: Zone) -> List<Text> {

@@ -5,8 +5,8 @@ import zone { Zone }
 import ./account { Account, Spell }
 import ./cover { Shortage }
 import ./half_hours { HalfHour }
+import ./lending
 import ./names { Name }
-import ./rooms { Room }
 
 pub data Lack { adults: Int, qualifications: Set<Name> }
 
@@ -38,8 +38,7 @@ fn gaps_in(found: Account) -> List<Gap> {
 fn Gap.of(spell: Spell) -> Gap {
   claim result.describes(spell)
 
-  Shortage { room, cover: help } = spell.shortage
-  helped = Room { ..room, adults: room.adults + help.suggested.map(helper => helper.adult) }
+  helped = lending.with_helpers(spell.shortage.room, spell.shortage.cover.suggested)
   Gap {
     start: spell.start,
     end: spell.end,
