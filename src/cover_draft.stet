@@ -1,6 +1,6 @@
 // A first choice of loans. It makes the most useful one each time, unless that would cost an
 // unattended room its adult. It only proposes them, and cover.stet checks each one.
-import ./cover_search
+import ./cover_holders
 import ./lending { Helper, Loan }
 import ./names { Name }
 import ./rooms { Room }
@@ -81,10 +81,10 @@ fn most_to_lend(room: Room, holders: [Name]) -> Size {
 data Supply { lenders: Map<Name, Lender> = Map(), total: Size = 0, work_left: Int }
 
 fn Supply.of(all_rooms: [Room]) -> Supply {
-  var supply = Supply { work_left: cover_search.max_work }
+  var supply = Supply { work_left: cover_holders.max_work }
   for room in all_rooms {
     if room.is_short() or room.adults.size == room.adults_needed { continue }
-    lender = Lender { room, holders: cover_search.holders_to_keep(room, edit supply.work_left) }
+    lender = Lender { room, holders: cover_holders.holders_to_keep(room, edit supply.work_left) }
     supply.total += most_to_lend(lender.room, lender.holders)
     supply.lenders[room.name] = lender
   }
@@ -101,7 +101,7 @@ fn Supply.lend(edit self, helper: Helper, promised: Int) -> Bool {
   adult = lender.room.adults.remove(at)
   if not lender.room.is_short() {
     holders = if lender.holders.has(adult.name) {
-      cover_search.holders_to_keep(lender.room, edit @work_left)
+      cover_holders.holders_to_keep(lender.room, edit @work_left)
     } else {
       copy lender.holders
     }

@@ -1,56 +1,57 @@
-// Looks for the fewest adults that a room has to keep, and for loans that fully cover more rooms
-// than the draft did. It only proposes them, and cover.stet checks each loan.
+// Looks for loans that fully cover more rooms than the draft did. It only proposes them, and
+// cover.stet checks each one.
 import ./lending { Helper, Loan }
 import ./names { Name }
 import ./rooms { Room }
+import ./skills { Skills, first_of, max_skills, skills_of }
 
-// Each search can take exponential time, so it stops once it has looked at this many rooms and
+// The search can take exponential time, so it stops once it has looked at this many rooms and
 // adults. That's a count and not a time, so the same events still give the same answer.
-pub const max_work = 100_000
-
-// A set of qualifications, with a bit for each one that any room needs.
-type Skills = u64
+const max_work = 100_000
 
 // `room` and `adult` are positions in the rooms that the search was given.
 data Staff { room: Size, adult: Size, holds: Skills }
-data Lack { room: Size, adults: Int, skills: Skills }
 data Move { who: Staff, to: Size }
 
-// `free` are those of `staff` who could go if nobody else did.
-data Lender { needs: Skills, surplus: Int, staff: List<Staff>, free: List<Staff> }
+// What the search has to send to a short room.
+data Goal { room: Size, adults: Int, skills: Skills }
 
-data Search { lenders: List<Lender>, lacks: List<Lack>, moves: List<Move> = [] }
+// The adults of a room that isn't short. `free` are those of `staff` who could go if nobody else
+// did.
+data Pool { needs: Skills, surplus: Int, staff: List<Staff>, free: List<Staff> }
+
+data Search { pools: List<Pool>, goals: List<Goal>, moves: List<Move> = [] }
 
 // Returns loans that make up as much in each room as `loans` do, and fully cover at least one more.
 // Unless it runs out of work, no further room could be covered without another losing by it.
 pub fn improve(all_rooms: [Room], loans: [Loan]) -> List<Loan>? {
   if loans.is_empty() { return none }  // Nobody who could help can be spared.
   needed = Set.of(all_rooms.flat_map(room => room.qualifications_needed)).keys()
-  if needed.size > 64 { return none }
+  if needed.size > max_skills { return none }
 
-  var lenders = List<Lender>(), lacks = List<Lack>(), made_up = List<Lack>()
+  var pools = List<Pool>(), goals = List<Goal>(), made_up = List<Goal>()
   for at, room in all_rooms {
     if not room.is_short() {
-      lenders.push(Lender.of(room, at, needed))
+      pools.push(Pool.of(room, at, needed))
       continue
     }
 
     skills = skills_of(room.missing_qualifications(), needed)
     sent = lending.helpers_for(room, loans)
     supplied = skills & skills_of(sent.flat_map(helper => helper.adult.holds), needed)
-    lacks.push(Lack { room: at, adults: room.missing_adults(), skills })
-    made_up.push(Lack { room: at, adults: min(sent.size, room.missing_adults()), skills: supplied })
+    goals.push(Goal { room: at, adults: room.missing_adults(), skills })
+    made_up.push(Goal { room: at, adults: min(sent.size, room.missing_adults()), skills: supplied })
   }
 
-  lenders.retain(lender => not lender.free.is_empty())
+  pools.retain(pool => not pool.free.is_empty())
   var best: List<Move>? = none, work_left = max_work
-  for i, lack in lacks {
+  for i, goal in goals {
     if work_left <= 0 { break }
-    if made_up[i] == lack { continue }
-    var search = Search { lenders, lacks: made_up }
-    search.lacks[i] = lack
+    if made_up[i] == goal { continue }
+    var search = Search { pools, goals: made_up }
+    search.goals[i] = goal
     if search.finish(edit work_left) {
-      made_up[i] = lack
+      made_up[i] = goal
       best = search.moves
     }
   }
@@ -64,114 +65,62 @@ pub fn improve(all_rooms: [Room], loans: [Loan]) -> List<Loan>? {
   })
 }
 
-// Some adults who hold all the qualifications that their room needs, which isn't short. Unless it
-// runs out of work, keeping any others instead wouldn't let the room lend more.
-pub fn holders_to_keep(room: Room, edit work_left: Int) -> List<Name> {
-  if room.children == 0 { return [] }
-  needed = room.qualifications_needed
-  var kept = List<Size>()
-  for name in needed {
-    if kept.any(at => room.adults[at].holds.has(name)) { continue }
-    kept.push(room.adults.find_where(adult => adult.holds.has(name)) else panic("it isn't short"))
-  }
-
-  if kept.size > room.adults_needed and needed.size <= 64 {
-    staff = room.adults.map(adult => skills_of(adult.holds, needed))
-    needs = skills_of(needed, needed)
-    while kept.size > room.adults_needed {
-      kept = find_holders(staff, needs, kept.size - 1, edit work_left) else break
-    }
-  }
-
-  kept.map(at => room.adults[at].name)
-}
-
-// The positions of at most `count` of the staff, who hold all of `needs` between them.
-// allow(may-not-terminate): each level meets at least one of the needs.
-fn find_holders(staff: [Skills], needs: Skills, count: Int, edit work_left: Int) -> List<Size>? {
-  if needs == 0 { return [] }
-  if count == 0 or work_left <= 0 { return none }
-  work_left -= staff.size
-
-  var tried = List<Skills>()
-  for at, holds in staff {
-    is_no_better = tried.any(other => (holds & needs & ~other) == 0)
-    if (holds & first_of(needs)) == 0 or is_no_better { continue }
-    if find_holders(staff, needs & ~holds, count - 1, edit work_left) is some(others) {
-      return others + [at]
-    }
-
-    tried.push(holds)
-  }
-
-  none
-}
-
-fn skills_of(names: [Name], needed: [Name]) -> Skills {
-  var skills: Skills = 0
-  for bit, name in needed {
-    if names.has(name) { skills |= u64(1) << bit }
-  }
-
-  skills
-}
-
-// Adds moves until nothing is lacking, or else returns false and leaves the search as it was.
+// Adds moves until every goal is met, or else returns false and leaves the search as it was.
 // allow(may-not-terminate): each level uses up work for every adult left, so there are few levels.
 fn Search.finish(edit self, edit work_left: Int) -> Bool {
   // Qualifications come first, since anyone can make up the numbers.
-  next = @lacks.find_where(lack => lack.skills != 0)
-    else @lacks.find_where(lack => lack.adults > 0)
+  next = @goals.find_where(goal => goal.skills != 0)
+    else @goals.find_where(goal => goal.adults > 0)
     else return true
   if work_left <= 0 { return false }
-  work_left -= @lacks.size + @lenders.sum(lender => lender.staff.size)
+  work_left -= @goals.size + @pools.sum(pool => pool.staff.size)
   if not @might_have_enough() { return false }
 
-  lack = @lacks[next]
-  for (from, who) in @choices_for(lack) {
-    rest = @lenders[from].without(who)
-    lender = replace(edit @lenders[from], rest)
-    @lacks[next] = Lack { ..lack, adults: lack.adults - 1, skills: lack.skills & ~who.holds }
-    @moves.push(Move { who, to: lack.room })
+  goal = @goals[next]
+  for (from, who) in @choices_for(goal) {
+    rest = @pools[from].without(who)
+    pool = replace(edit @pools[from], rest)
+    @goals[next] = Goal { ..goal, adults: goal.adults - 1, skills: goal.skills & ~who.holds }
+    @moves.push(Move { who, to: goal.room })
     if @finish(edit work_left) { return true }
 
     _ = @moves.pop()
-    @lacks[next] = lack
-    @lenders[from] = lender
+    @goals[next] = goal
+    @pools[from] = pool
   }
 
   false
 }
 
-// If the lack can be made up, one of these is part of a way to do it. Each comes with its lender's
+// If the goal can be met, one of these is part of a way to do it. Each comes with its pool's
 // position, and the most promising are first.
-fn Search.choices_for(self, lack: Lack) -> List<(Size, Staff)> {
-  wanted = first_of(lack.skills)
+fn Search.choices_for(self, goal: Goal) -> List<(Size, Staff)> {
+  wanted = first_of(goal.skills)
   var choices = List<(Size, Staff)>()
-  for from, lender in @lenders {
-    for at, who in lender.free {
-      has_twin = lender.free[..at].any(other => other.holds == who.holds)
+  for from, pool in @pools {
+    for at, who in pool.free {
+      has_twin = pool.free[..at].any(other => other.holds == who.holds)
       if who.has(wanted) and not has_twin { choices.push((from, who)) }
     }
 
-    // Once only numbers are lacking, one lender is as good as another.
+    // Once only numbers are lacking, one pool is as good as another.
     if wanted == 0 and not choices.is_empty() { break }
   }
 
   choices.sort_by(
-    ((_, who)) => (-Int((who.holds & lack.skills).count_ones()), who.holds.count_ones())
+    ((_, who)) => (-Int((who.holds & goal.skills).count_ones()), who.holds.count_ones())
   )
   choices
 }
 
 // This is false if there are plainly too few adults, or too few with some qualification.
 fn Search.might_have_enough(self) -> Bool {
-  if @lacks.sum(lack => max(lack.adults, Int(lack.skills != 0))) > @most_with(0) { return false }
+  if @goals.sum(goal => max(goal.adults, Int(goal.skills != 0))) > @most_with(0) { return false }
   var skills: Skills = 0
-  for lack in @lacks { skills |= lack.skills }
+  for goal in @goals { skills |= goal.skills }
   while skills != 0 {
     wanted = first_of(skills)
-    if @lacks.count(lack => (lack.skills & wanted) != 0) > @most_with(wanted) { return false }
+    if @goals.count(goal => (goal.skills & wanted) != 0) > @most_with(wanted) { return false }
     skills &= ~wanted
   }
 
@@ -180,26 +129,24 @@ fn Search.might_have_enough(self) -> Bool {
 
 // No more adults than this can be lent who have the one qualification in `wanted`, if there is one.
 fn Search.most_with(self, wanted: Skills) -> Int {
-  @lenders.sum(lender => {
-    beyond_its_own = lender.staff.count(who => who.has(wanted)) - Int((lender.needs & wanted) != 0)
-    min(min(lender.surplus, beyond_its_own), lender.free.count(who => who.has(wanted)))
+  @pools.sum(pool => {
+    beyond_its_own = pool.staff.count(who => who.has(wanted)) - Int((pool.needs & wanted) != 0)
+    min(min(pool.surplus, beyond_its_own), pool.free.count(who => who.has(wanted)))
   })
 }
 
-fn first_of(skills: Skills) -> Skills { skills & (0 -% skills) }
-
 fn Staff.has(self, wanted: Skills) -> Bool { (@holds & wanted) == wanted }
 
-fn Lender.of(room: Room, at: Size, needed: [Name]) -> Lender {
+fn Pool.of(room: Room, at: Size, needed: [Name]) -> Pool {
   staff = List.filled_by(room.adults.size, adult => {
     Staff { room: at, adult, holds: skills_of(room.adults[adult].holds, needed) }
   })
 
   needs = if room.children > 0 { skills_of(room.qualifications_needed, needed) } else { 0 }
-  Lender(needs, staff.size - room.adults_needed, staff)
+  Pool(needs, staff.size - room.adults_needed, staff)
 }
 
-fn Lender.new(needs: Skills, surplus: Int, take staff: List<Staff>) -> Lender {
+fn Pool.new(needs: Skills, surplus: Int, take staff: List<Staff>) -> Pool {
   var held: Skills = 0, held_twice: Skills = 0
   for who in staff {
     held_twice |= held & who.holds
@@ -207,9 +154,9 @@ fn Lender.new(needs: Skills, surplus: Int, take staff: List<Staff>) -> Lender {
   }
 
   free = staff.filter(who => surplus > 0 and (who.holds & needs & ~held_twice) == 0)
-  Lender { needs, surplus, staff, free }
+  Pool { needs, surplus, staff, free }
 }
 
-fn Lender.without(self, gone: Staff) -> Lender {
-  Lender(@needs, @surplus - 1, @staff.filter(who => who != gone))
+fn Pool.without(self, gone: Staff) -> Pool {
+  Pool(@needs, @surplus - 1, @staff.filter(who => who != gone))
 }
