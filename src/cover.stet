@@ -1,4 +1,5 @@
-// Who could have been spared, at one moment, for the rooms that were short.
+// Who could have been spared, at one moment, for the rooms that were short. `choose_loans` says how
+// the suggestions are arrived at.
 part cover_rules, proofs/cover
 
 import ./cover_draft
@@ -33,11 +34,7 @@ pub fn shortages(all_rooms: [Room]) -> List<Shortage> {
   if short.is_empty() { return [] }
 
   spare = Frozen.of(spare_adults(all_rooms))
-  in_order = in_order_of_demand(spare.value, all_rooms)
-  draft = cover_draft.propose(all_rooms, in_order)
-  loans =
-    suggest_only_needed(all_rooms, in_order, cover_search.improve(all_rooms, draft) else draft)
-
+  loans = choose_loans(all_rooms, in_order_of_demand(spare.value, all_rooms))
   found = short.map(room => Shortage { room, cover: cover_for(room, spare, loans) })
   proof nobody_is_sent_twice(found, all_rooms, loans)
   proof lenders_keep_enough(found, all_rooms, loans)
@@ -87,49 +84,53 @@ fn spare_adults(all_rooms: [Room]) -> List<Helper> {
   spare
 }
 
-// A later loan can make an earlier one needless. Taking that back frees an adult, or lets their
-// room lend another, so this keeps the other loans and looks for more. It ends, since no round adds
-// to what a room lacks, and each either lessens that or leaves fewer loans.
-fn suggest_only_needed(all_rooms: [Room], spare: [Helper], take plan: List<Loan>) -> List<Loan> {
+// Keeps for last those whose qualifications meet the most needs, in their own room and in the rooms
+// that lack them.
+fn in_order_of_demand(take helpers: List<Helper>, all_rooms: [Room]) -> List<Helper> {
+  claim every helper: Helper { result.has(helper) == (old helpers).has(helper) }
+
+  var rooms_lacking = Map<Name, Int>()
+  for room in all_rooms {
+    for needed in room.missing_qualifications() { rooms_lacking.increment(needed) }
+  }
+
+  helpers.sort_by_int(helper => {
+    own = all_rooms.first_where(room => room.name == helper.from) else panic("helpers have rooms")
+    helper.adult.holds.sum(held => {
+      Int(own.qualifications_needed.has(held)) + (rooms_lacking.get(held) else 0)
+    })
+  })
+
+  helpers
+}
+
+// ## Choosing the loans
+
+// The loans are chosen in four stages. The first two only make a plan, so no claim depends on them.
+// 1. `cover_draft.propose` plans the most useful loan each time, and never takes one back.
+// 2. `cover_search.improve` looks for a plan that fully covers more rooms, at no cost to any.
+// 3. `make_loans` checks each planned loan before it makes it, and adds any others that would help.
+// 4. `needless_loan` finds one that later loans have made needless. Taking that back frees an
+//    adult, or lets their room lend another, so the rest go through stage 3 again as the new plan.
+fn choose_loans(all_rooms: [Room], spare: [Helper]) -> List<Loan> {
   proved require rooms.are_separate(all_rooms)
   proved require every helper: Helper { spare.has(helper) == is_spare(helper, all_rooms) }
 
+  draft = cover_draft.propose(all_rooms, spare)
+  var plan = cover_search.improve(all_rooms, draft) else draft
+
+  // This ends, since no round adds to what a room lacks, and each either lessens that or leaves
+  // fewer loans.
   loop {
-    loans = suggest(all_rooms, spare, plan)
+    loans = make_loans(all_rooms, spare, plan)
     needless = needless_loan(all_rooms, loans) else return loans
     plan = loans.filter(loan => loan != needless)
   }
 }
 
-fn needless_loan(all_rooms: [Room], loans: [Loan]) -> Loan? {
-  claim if result is none {
-    every room in all_rooms { needs_each(room, sent_to(room.name, loans)) }
-  }
-
-  for room in all_rooms {
-    sent = lending.helpers_for(room, loans)
-    if needless_helper(room, sent) is some(helper) { return Loan { helper, to: room.name } }
-  }
-
-  none
-}
-
-// One of those sent who makes up nothing, in numbers or qualifications, that the others don't.
-fn needless_helper(room: Room, sent: [Helper]) -> Helper? {
-  claim if result is none { needs_each(room, sent) }
-
-  if sent.size <= room.missing_adults() { return none }
-  lacking = room.missing_qualifications()
-  sent.first_where(helper => not lacking.any(needed => {
-    helper.adult.holds.has(needed)
-      and sent.all(other => other == helper or not other.adult.holds.has(needed))
-  }))
-}
-
-// Shares the spare adults among all the short rooms. It makes the loans in `plan`, and then the
-// most useful one each time. But it serves the unattended rooms first, in their order, even if a
-// search that ran out of work has left them out of the plan.
-fn suggest(all_rooms: [Room], spare: [Helper], take plan: List<Loan>) -> List<Loan> {
+// This is the only place where a loan is made. `next_match` says which to try, and `can_add`
+// whether it's safe.
+fn make_loans(all_rooms: [Room], spare: [Helper], take plan: List<Loan>) -> List<Loan> {
   proved require rooms.are_separate(all_rooms)
   proved require every helper: Helper { spare.has(helper) == is_spare(helper, all_rooms) }
 
@@ -202,27 +203,36 @@ fn lent_by(room: Name, loans: [Loan]) -> List<Name> {
   loans.filter(loan => loan.helper.from == room).map(loan => loan.helper.adult.name)
 }
 
-// Keeps for last those whose qualifications meet the most needs, in their own room and in the rooms
-// that lack them.
-fn in_order_of_demand(take helpers: List<Helper>, all_rooms: [Room]) -> List<Helper> {
-  claim every helper: Helper { result.has(helper) == (old helpers).has(helper) }
-
-  var rooms_lacking = Map<Name, Int>()
-  for room in all_rooms {
-    for needed in room.missing_qualifications() { rooms_lacking.increment(needed) }
+fn needless_loan(all_rooms: [Room], loans: [Loan]) -> Loan? {
+  claim if result is none {
+    every room in all_rooms { needs_each(room, sent_to(room.name, loans)) }
   }
 
-  helpers.sort_by_int(helper => {
-    own = all_rooms.first_where(room => room.name == helper.from) else panic("helpers have rooms")
-    helper.adult.holds.sum(held => {
-      Int(own.qualifications_needed.has(held)) + (rooms_lacking.get(held) else 0)
-    })
-  })
+  for room in all_rooms {
+    sent = lending.helpers_for(room, loans)
+    if needless_helper(room, sent) is some(helper) { return Loan { helper, to: room.name } }
+  }
 
-  helpers
+  none
 }
 
-// Returns the positions of a helper and a room. If no loan is planned, it takes the most useful.
+// One of those sent who makes up nothing, in numbers or qualifications, that the others don't.
+fn needless_helper(room: Room, sent: [Helper]) -> Helper? {
+  claim if result is none { needs_each(room, sent) }
+
+  if sent.size <= room.missing_adults() { return none }
+  lacking = room.missing_qualifications()
+  sent.first_where(helper => not lacking.any(needed => {
+    helper.adult.holds.has(needed)
+      and sent.all(other => other == helper or not other.adult.holds.has(needed))
+  }))
+}
+
+// ## Which loan to try next
+
+// Returns the positions of a helper and a room. The unattended rooms come first, even if a search
+// that ran out of work has left them out of the plan. Then comes the plan, and then whatever is the
+// most useful.
 fn next_match(plan: [Loan], helpers: [Helper], short: [Room]) -> (Size, Size)? {
   claim if result is some((who, where_to)) {
     who < helpers.size
@@ -238,18 +248,42 @@ fn next_match(plan: [Loan], helpers: [Helper], short: [Room]) -> (Size, Size)? {
 
   claim if result is some((_, where_to)) { is_next_in_queue(short[where_to], short) }
 
-  waiting = first_unattended(short)
-  if plan.first_where(loan => waiting is not some(at) or loan.to == short[at].name) is some(loan)
-      and helpers.find(loan.helper) is some(who)
-      and (waiting else short.find_where(room => room.name == loan.to)) is some(where_to)
-      and short[where_to].is_helped_by(helpers[who].adult) {
-    return (who, where_to)
+  if first_unattended(short) is some(where_to) {
+    return (try helper_for_unattended(short[where_to], plan, helpers), where_to)
   }
 
-  if waiting is some(where_to) {
-    return (try lending.best_helper(helpers, short[where_to]), where_to)
+  planned_match(plan, helpers, short) else most_useful_match(helpers, short)
+}
+
+fn first_unattended(short: [Room]) -> Size? {
+  claim (result is none) == short.all(room => not room.is_unattended())
+  claim if result is some(at) {
+    at < short.size and short[at].is_unattended() and is_next_in_queue(short[at], short)
   }
 
+  at = try short.find_min_by(room => (not room.is_unattended(), room.place_in_queue()))
+  if short[at].is_unattended() { at } else { none }
+}
+
+// Anyone would help an unattended room, so this is only none if nobody is left.
+fn helper_for_unattended(room: Room, plan: [Loan], helpers: [Helper]) -> Size? {
+  if plan.first_where(loan => loan.to == room.name) is some(loan)
+      and helpers.find(loan.helper) is some(who) {
+    return who
+  }
+
+  lending.best_helper(helpers, room)
+}
+
+// The plan's next loan, unless its helper has been tried or would no longer be of use.
+fn planned_match(plan: [Loan], helpers: [Helper], short: [Room]) -> (Size, Size)? {
+  loan = try plan.first()
+  who = try helpers.find(loan.helper)
+  where_to = try short.find_where(room => room.name == loan.to)
+  if short[where_to].is_helped_by(helpers[who].adult) { (who, where_to) } else { none }
+}
+
+fn most_useful_match(helpers: [Helper], short: [Room]) -> (Size, Size)? {
   var matches = List<(Size, Size)>()
   for where_to, room in short {
     invariant every pair in matches {
@@ -270,14 +304,4 @@ fn next_match(plan: [Loan], helpers: [Helper], short: [Room]) -> (Size, Size)? {
   }
 
   matches.min_by(((who, where_to)) => lending.rank(helpers[who], short[where_to]))
-}
-
-fn first_unattended(short: [Room]) -> Size? {
-  claim (result is none) == short.all(room => not room.is_unattended())
-  claim if result is some(at) {
-    at < short.size and short[at].is_unattended() and is_next_in_queue(short[at], short)
-  }
-
-  at = try short.find_min_by(room => (not room.is_unattended(), room.place_in_queue()))
-  if short[at].is_unattended() { at } else { none }
 }

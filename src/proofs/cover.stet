@@ -1,4 +1,4 @@
-// Why the loans that `suggest` makes give shortages that keep the rules in cover_rules.stet.
+// Why the loans that `make_loans` makes give shortages that keep the rules in cover_rules.stet.
 part of cover
 
 // ## Loans
