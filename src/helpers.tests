@@ -6,6 +6,77 @@ import ./protocol
 import ./queries
 import ./state { State }
 
+pub data Centre {
+  state: State = State {},
+  zone: Text = "Europe/London",
+  now: Moment = moment_of("2027-12-01T12:00:00Z"),  // the server's clock
+  date: Text = "2027-01-07",                        // the day of a time such as @08:30
+}
+
+// Sends a write as the coordinator, or else from the tablet that's named, and returns the reply.
+// The real store would discard what a refused write had changed, and this doesn't.
+pub fn Centre.send(edit self, line: Str, tablet: Str? = none) -> Text {
+  :command(command) = protocol.parse(@with_full_times(line)) else panic("use `ask` for a read")
+  role: protocol.Role = if tablet is none { :coordinator } else { :tablet }
+  commands.run(edit @state, command, role, tablet else "maria", @now).trim_end()
+}
+
+// Sends each line as the coordinator, and expects it to be accepted.
+pub fn Centre.enter(edit self, lines: Str) {
+  for line in lines.lines() { expect @send(line).starts_with("OK") }
+}
+
+// Sends a read, checks the reply's count, and returns the lines that follow it.
+pub fn Centre.ask(self, line: Str) -> List<Text> {
+  :query(query) = protocol.parse(@with_full_times(line)) else panic("use `send` for a write")
+  local = tzdata.load(@zone) else panic("that is a zone")
+  reply = queries.run(@state, query, local, @now)
+  lines = reply.lines().map(it => "{it}")
+  expect lines[0] == "OK {lines.size - 1}"
+  lines[1..]
+}
+
+// The same centre, with the server's clock at another time.
+pub fn Centre.at(self, now: Str) -> Centre {
+  Centre { state: copy @state, zone: @zone, now: moment_of(@with_full_times(now)), date: @date }
+}
+
+// In any line, @08:30 or @08:30:15 is that time in UTC on `date`, and 2027-01-05@08:30 is on
+// another day.
+fn Centre.with_full_times(self, line: Str) -> Text {
+  line.words().map(word => @spell_out(word)).join(" ")
+}
+
+fn Centre.spell_out(self, word: Str) -> Text {
+  (named, rest) = word.cut('@')
+  clock = rest else return word
+  date = if named.is_empty() { @date[..] } else { named }
+  if clock.size == "HH:MM".size { "{date}T{clock}:00Z" } else { "{date}T{clock}Z" }
+}
+
+fn moment_of(text: Str) -> Moment { time.parse(text) else panic("that is a time") }
+
+// ## Centres to start from
+
+// It has `one_of_each`, and then these lines. Times are on 2027-01-04.
+pub fn small_centre(lines: Str = "") -> Centre {
+  var made = Centre { date: "2027-01-04" }
+  made.enter(one_of_each)
+  made.enter(lines)
+  made
+}
+
+// From 2026-10-01 it has these rooms and adults, each a name and then any qualifications, and the
+// babies kit and lou.
+pub fn centre_with(rooms: [Str], adults: [Str]) -> Centre {
+  var made = Centre {}
+  made.enter("RATIOS 2026-10-01 strictest 0:3 24:5 36:8")
+  made.enter("CHILD kit 2026-05-14\nCHILD lou 2026-05-14")
+  for room in rooms { made.enter("ROOM 2026-10-01 {room}") }
+  for adult in adults { made.enter("ADULT 2026-10-01 {adult}") }
+  made
+}
+
 // The time at which every request is sent.
 fn now() -> Moment {
   time.parse("2027-12-01T12:00:00Z") else panic("that is a time")

@@ -1,51 +1,35 @@
 // Compares what the coordinator reads about a sample day with what the model says.
 import random
 import time
-import tzdata
-import ./commands
+import ./helpers { Centre }
 import ./model { Model }
 import ./model_account
 import ./model_summary { ModelDay }
-import ./protocol
 import ./sample_days { SampleDay, Step }
 
-// Each event comes from one of two tablets.
-fn state_after(steps: [Step], now: Moment) -> State {
-  var state = State {}
+// The day's centre after these steps. Each event comes from one of two tablets.
+fn centre_after(day: SampleDay, steps: [Step]) -> Centre {
+  var centre = Centre { zone: day.calendar.zone, now: day.now }
   for i, step in steps {
-    :command(command) = protocol.parse(step.line()) else panic("a step is a command")
     if model.reuses_a_name(step, steps[..i]) {
-      reply = commands.run(edit state, command, :coordinator, "maria", now) catch reason {
-        reason.reply()
-      }
-
+      reply = centre.send(step.line()) catch reason { reason.reply() }
       expect reply.starts_with("ERR name_taken ")
     } else if step is not :tap(tap) {
-      expect commands.run(edit state, command, :coordinator, "maria", now).starts_with("OK")
-    } else if tap.at > now + 5m {
-      expect commands.run(edit state, command, :tablet, "door-{i % 2}", now) fails :future
+      centre.enter(step.line())
+    } else if tap.at > day.now + 5m {
+      expect centre.send(step.line(), tablet: "door-{i % 2}") fails :future
     } else {
-      expect commands.run(edit state, command, :tablet, "door-{i % 2}", now).starts_with("OK")
+      expect centre.send(step.line(), tablet: "door-{i % 2}").starts_with("OK")
     }
   }
 
-  state
-}
-
-// Returns the lines that follow the count.
-fn ask(state: State, day: SampleDay, line: Str) -> List<Text> {
-  :query(query) = protocol.parse(line) else panic("that is a query")
-  local = tzdata.load(day.calendar.zone) else panic("that is a zone")
-  reply = run(state, query, local, day.now)
-  lines = reply.lines().map(it => "{it}")
-  expect lines[0] == "OK {lines.size - 1}"
-  lines[1..]
+  centre
 }
 
 test "WHO lists the people whom the model puts in each room" (seed: Int) {
   var rng = random.new(seed)
   day = SampleDay.draw(edit rng)
-  (state, expected) = (state_after(day.steps, day.now), Model.of(day))
+  (centre, expected) = (centre_after(day, day.steps), Model.of(day))
   for at in expected.cuts().filter(at => at < day.calendar.end) {
     lines = sample_days.room_names.flat_map(room => {
       group = expected.group_in(room, at)
@@ -53,7 +37,7 @@ test "WHO lists the people whom the model puts in each room" (seed: Int) {
         + group.adults.map(name => "{room} adult {name}")
     })
 
-    expect ask(state, day, "WHO {time.Timestamp.of(at)}") == lines
+    expect centre.ask("WHO {time.Timestamp.of(at)}") == lines
   }
 }
 
@@ -62,19 +46,19 @@ test "a closing time only ever takes adults away, and none before it or on a day
 ) {
   var rng = random.new(seed)
   day = SampleDay.draw(edit rng)
-  (closed, expected) = (state_after(day.steps, day.now), Model.of(day))
-  open = state_after(day.steps.filter(step => step is not :closing(_, _)), day.now)
+  (closed, expected) = (centre_after(day, day.steps), Model.of(day))
+  open = centre_after(day, day.steps.filter(step => step is not :closing(_, _)))
   closes = expected.closing else day.calendar.end
   for at in expected.cuts().filter(at => at < day.calendar.end) {
     who = "WHO {time.Timestamp.of(at)}"
-    (kept, everyone) = (ask(closed, day, who), ask(open, day, who))
+    (kept, everyone) = (closed.ask(who), open.ask(who))
     expect kept
       == everyone.filter(line => at < closes or line.contains(" child ") or kept.has(line))
   }
 
   whole_day = "ACCOUNT {day.calendar.date}"
   if expected.closing is none or day.now < closes {
-    expect ask(closed, day, whole_day) == ask(open, day, whole_day)
+    expect closed.ask(whole_day) == open.ask(whole_day)
   }
 }
 
@@ -92,7 +76,7 @@ test "EVENTS lists each of the day's events once, in order, and marks the void o
   }
 
   times.retain((_, at) => day.calendar.start <= at < day.calendar.end)
-  lines = ask(state_after(day.steps, day.now), day, "EVENTS {day.calendar.date}")
+  lines = centre_after(day, day.steps).ask("EVENTS {day.calendar.date}")
   expect lines.sorted() == times.keys().sorted()
   expect lines.map(line => times[line]).is_sorted()
 }
@@ -100,14 +84,14 @@ test "EVENTS lists each of the day's events once, in order, and marks the void o
 test "the account reads as the model's does, and its suggestions are fair" (seed: Int) {
   var rng = random.new(seed)
   day = SampleDay.draw(edit rng)
-  lines = ask(state_after(day.steps, day.now), day, "ACCOUNT {day.calendar.date}")
+  lines = centre_after(day, day.steps).ask("ACCOUNT {day.calendar.date}")
   model_account.expect_account(Model.of(day), lines)
 }
 
 test "a summary of the days around a sample day reads as the model's does" (seed: Int) {
   var rng = random.new(seed)
   day = SampleDay.draw(edit rng)
-  saved = state_after(day.steps, day.now)
+  centre = centre_after(day, day.steps)
   (first, last) = (-rng.below(4), rng.below(4))
   (from, to) = (day.calendar.plus_days(first).date, day.calendar.plus_days(last).date)
 
@@ -120,12 +104,12 @@ test "a summary of the days around a sample day reads as the model's does" (seed
     }
 
     if calendar.start < day.now {
-      slots = model_account.slots_of(expected, ask(saved, day, "ACCOUNT {calendar.date}"))
+      slots = model_account.slots_of(expected, centre.ask("ACCOUNT {calendar.date}"))
       days.push(ModelDay { expected, slots })
     }
   }
 
-  expect ask(saved, day, "SUMMARY {from} {to}") == [heading] + model_summary.lines(days)
+  expect centre.ask("SUMMARY {from} {to}") == [heading] + model_summary.lines(days)
 }
 
 fn week_around(day: SampleDay) -> Text {
@@ -142,9 +126,9 @@ test "every answer is the same in any order of arrival, and with repeats" (seed:
     for _ in 0..=rng.below(2) { shuffled.insert(rng.below(shuffled.size + 1), step) }
   }
 
-  (one, other) = (state_after(day.steps, day.now), state_after(shuffled, day.now))
+  (one, other) = (centre_after(day, day.steps), centre_after(day, shuffled))
   for line in ["ACCOUNT {day.calendar.date}", "EVENTS {day.calendar.date}", week_around(day)] {
-    expect ask(one, day, line) == ask(other, day, line)
+    expect one.ask(line) == other.ask(line)
   }
 }
 
@@ -153,9 +137,7 @@ test "the sample days lead to every kind of line" {
   for seed in 0..500 {
     var rng = random.new(seed)
     day = SampleDay.draw(edit rng)
-    accounts.add(
-      ask(state_after(day.steps, day.now), day, "ACCOUNT {day.calendar.date}").join("\n")
-    )
+    accounts.add(centre_after(day, day.steps).ask("ACCOUNT {day.calendar.date}").join("\n"))
   }
 
   for words in [
@@ -191,7 +173,7 @@ test "the sample days lead to every kind of line in a summary" {
   for seed in 0..50 {
     var rng = random.new(seed)
     day = SampleDay.draw(edit rng)
-    summaries.add(ask(state_after(day.steps, day.now), day, week_around(day)).join("\n"))
+    summaries.add(centre_after(day, day.steps).ask(week_around(day)).join("\n"))
   }
 
   for words in [
