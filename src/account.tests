@@ -4,10 +4,9 @@
 import random
 import time
 import zone
-import ./helpers { enter, send }
+import ./helpers { Centre }
 import ./lending { Helper }
 import ./queries
-import ./state { State }
 
 const room_names: List<Text> = ["blue", "green", "red"]
 const room_needs: List<Text> = ["", "lead", "first-aid lead"]
@@ -60,10 +59,10 @@ fn Sample.lines(self) -> List<Text> {
   lines
 }
 
-fn state_after(lines: [Text]) -> State {
-  var state = State {}
-  enter(edit state, lines.join("\n"))
-  state
+fn centre_after(lines: [Text]) -> Centre {
+  var centre = Centre {}
+  centre.enter(lines.join("\n"))
+  centre
 }
 
 // ## The model
@@ -109,7 +108,7 @@ fn Sample.is_short(self, room: Int, people: [Int]) -> Bool {
 fn Sample.account(self) -> Account {
   utc = zone.Zone.new_utc()
   day = Day.of(sample_date, utc)
-  saved = state_after(@lines())
+  saved = centre_after(@lines()).state
   Account.of(queries.records_of(saved, day, saved.log.last_before(day), utc, day.end))
 }
 
@@ -202,6 +201,6 @@ test "the account's text is the same in any order of arrival, and with repeats" 
   var shuffled = lines + lines[rng.below(lines.size)..]
   rng.shuffle(edit shuffled)
 
-  var one = state_after(lines), other = state_after(shuffled)
-  expect send(edit one, "ACCOUNT {sample_date}") == send(edit other, "ACCOUNT {sample_date}")
+  request = "ACCOUNT {sample_date}"
+  expect centre_after(lines).ask(request) == centre_after(shuffled).ask(request)
 }

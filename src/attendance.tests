@@ -1,12 +1,6 @@
-import ./helpers { centre, enter, one_of_each, send }
-import ./state { State }
+import ./helpers { Centre, small_centre, small_centre_entries, three_room_centre }
 
-fn who(events: Str, at: Str = "2027-01-07T12:00:00Z") -> List<Text> {
-  var state = centre()
-  enter(edit state, events)
-  reply = send(edit state, "WHO {at}")
-  reply.lines()[1..].map(line => "{line}")
-}
+fn who(events: Str, at: Str = "@12:00") -> List<Text> { three_room_centre(events).ask("WHO {at}") }
 
 test "a person is wherever their latest event puts them, whenever it arrived" {
   expect who("MOVE @12:00 ann blue\nARRIVE @08:00 ann red\nLEAVE @12:00:01 ann")
@@ -19,14 +13,14 @@ test "an adult doesn't count during a break" {
 }
 
 test "only a departure stops a child from counting" {
-  at = each("2027-01-07T12:00:00Z", "2027-06-01T12:00:00Z")
+  at = each("@12:00", "2027-06-01@12:00")
   expect who("ARRIVE @08:00 b1 red\nBREAK @09:00 b1", at) == ["red child b1"]
   expect who("ARRIVE @08:00 b1 red\nLEAVE @09:00 b1", at).is_empty()
 }
 
 test "an adult who wasn't signed out stops counting at midnight" {
-  expect who("ARRIVE @08:00 ann red", "2027-01-07T23:59:59Z") == ["red adult ann"]
-  expect who("ARRIVE @08:00 ann red", "2027-01-08T00:00:00Z").is_empty()
+  expect who("ARRIVE @08:00 ann red", "@23:59:59") == ["red adult ann"]
+  expect who("ARRIVE @08:00 ann red", "2027-01-08@00:00").is_empty()
 }
 
 test "an adult whose events disagree counts nowhere" {
@@ -36,7 +30,7 @@ test "an adult whose events disagree counts nowhere" {
 }
 
 test "a child whose events disagree counts in each room" {
-  at = each("2027-01-07T12:00:00Z", "2027-01-09T12:00:00Z")
+  at = each("@12:00", "2027-01-09@12:00")
   expect who("ARRIVE @08:00 b1 red\nLEAVE @08:00 b1\nMOVE @08:00 b1 blue", at)
     == ["blue child b1", "red child b1"]
 }
@@ -48,29 +42,28 @@ test "someone who was never entered counts as a child" {
 test "children whose names begin alike are all carried over" {
   expect who(
     "ARRIVE @08:00 al red\nARRIVE @08:00 al-b red\nARRIVE @08:00 ali red",
-    "2027-01-08T12:00:00Z",
+    "2027-01-08@12:00",
   ).size == 3
 }
 
 test "WHO answers for a day that has no account" {
-  var state = State {}
-  enter(edit state, one_of_each.lines()[1..].join("\n"))  // all but the ratios
-  enter(edit state, "ARRIVE 2027-01-04T09:00:00Z ann red\nARRIVE 2027-01-04T09:00:00Z kit red")
-  expect send(edit state, "WHO 2027-01-04T12:00:00Z") == "OK 2\nred child kit\nred adult ann"
-  expect send(edit state, "ACCOUNT 2027-01-04") fails :no_ratios
-  expect send(edit state, "WHO 2200-01-01T12:00:00Z") == "OK 1\nred child kit"
-  expect send(edit state, "ACCOUNT 2200-01-01") fails :future
+  var centre = Centre { date: "2027-01-04" }
+  centre.enter(small_centre_entries.lines()[1..].join("\n"))  // all but the ratios
+  centre.enter("ARRIVE @09:00 ann red\nARRIVE @09:00 kit red")
+  expect centre.ask("WHO @12:00") == ["red child kit", "red adult ann"]
+  expect centre.ask("ACCOUNT 2027-01-04") fails :no_ratios
+  expect centre.ask("WHO 2200-01-01@12:00") == ["red child kit"]
+  expect centre.ask("ACCOUNT 2200-01-01") fails :future
 }
 
 test "a stranger who was never signed out is carried over until they're entered as an adult" {
-  var state = State {}
-  enter(edit state, "{one_of_each}\nARRIVE 2027-01-04T23:00:00Z zed red\nADULT 2027-01-06 zed")
-  expect send(edit state, "WHO 2027-01-05T23:59:59Z") == "OK 1\nred child zed"
-  expect send(edit state, "WHO 2027-01-06T00:00:00Z") == "OK 0"
+  centre = small_centre("ARRIVE @23:00 zed red\nADULT 2027-01-06 zed")
+  expect centre.ask("WHO 2027-01-05@23:59:59") == ["red child zed"]
+  expect centre.ask("WHO 2027-01-06@00:00").is_empty()
 
-  summary = send(edit state, "SUMMARY 2027-01-04 2027-01-07")
-  expect summary.lines().has("red: short in 1,500 minutes on 2 days, unattended in 1,500 minutes")
-  expect summary.lines().last_items(3).join("\n") == """
+  summary = centre.ask("SUMMARY 2027-01-04 2027-01-07")
+  expect summary.has("red: short in 1,500 minutes on 2 days, unattended in 1,500 minutes")
+  expect summary.last_items(3).join("\n") == """
     check: zed isn't entered for this day, so counts as a child at the strictest ratio (2 days, first 2027-01-04)
     check: zed was never signed out (2 days, first 2027-01-04)
     check: zed still counts as present from an earlier day (1 day, first 2027-01-05)

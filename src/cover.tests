@@ -1,5 +1,4 @@
-import ./helpers { account_of, enter, hour_in, one_of_each, send }
-import ./state { State }
+import ./helpers { Centre, account_of, after_prefix, hour_in, small_centre }
 
 // The account's lines about cover, when these people are in these rooms from 08:00.
 fn cover_when(red: Str, blue: Str, green: Str) -> List<Text> {
@@ -8,8 +7,7 @@ fn cover_when(red: Str, blue: Str, green: Str) -> List<Text> {
     for person in people.words() { events.add("ARRIVE @08:00 {person} {room}\n") }
   }
 
-  account = account_of(events)
-  account.lines().filter_map(line => line.strip_prefix("      ").map(rest => "{rest}"))
+  after_prefix(account_of(events), "      ")
 }
 
 test "everyone who could be spared is named, and one of them is suggested" {
@@ -52,7 +50,7 @@ test "a cover that isn't enough says so" {
 
 test "an adult on a break isn't suggested" {
   expect account_of("ARRIVE @07:00 cy green\nBREAK @07:30 cy\nARRIVE @08:00 b1 blue")
-    .contains("nobody could be spared")
+    .has("      nobody could be spared")
 }
 
 test "a room that can lend just one adult lends the one whom nobody else could stand in for" {
@@ -65,7 +63,7 @@ test "a room that can lend just one adult lends the one whom nobody else could s
     ARRIVE @08:00 cy blue
     ARRIVE @08:00 bea green
     """)
-  expect account.contains("      cover: bea from green, cy from blue\n")
+  expect account.has("      cover: bea from green, cy from blue")
 }
 
 test "one room's cover isn't completed by taking away another's" {
@@ -80,12 +78,12 @@ test "one room's cover isn't completed by taking away another's" {
     ARRIVE @08:00 ann green
     ARRIVE @08:00 bea green
     """)
-  expect account.lines().count(line => line.contains("partial cover: ")) == 2
+  expect account.count(line => line.contains("partial cover: ")) == 2
 }
 
 test "an adult whom the others make needless goes to another room" {
-  var state = State {}
-  enter(edit state, """
+  var centre = Centre {}
+  centre.enter("""
     RATIOS 2027-01-04 strictest 0:1
     CLOSING 2027-01-04 10:00
     ROOM 2027-01-04 red first-aid lead meds sen
@@ -97,34 +95,33 @@ test "an adult whom the others make needless goes to another room" {
     ADULT 2027-01-04 dee
     ARRIVE @09:00 dee blue
     """)
-  for adult in ["ann", "bea", "cy"] { enter(edit state, "ARRIVE @09:00 {adult} office") }
-  for child in ["lou", "max", "ned"] { enter(edit state, hour_in("blue", child)) }
-  enter(edit state, hour_in("red", "kit"))
+  for adult in ["ann", "bea", "cy"] { centre.enter("ARRIVE @09:00 {adult} office") }
+  for child in ["lou", "max", "ned"] { centre.enter(hour_in("blue", child)) }
+  centre.enter(hour_in("red", "kit"))
 
-  expect send(edit state, "ACCOUNT 2027-01-07").lines().filter(line => line.contains("cover"))
+  expect centre.ask("ACCOUNT 2027-01-07").filter(line => line.contains("cover"))
     == ["      partial cover: ann from office", "      cover: bea from office, cy from office"]
-  expect send(edit state, "SUMMARY 2027-01-07 2027-01-07")
+  expect centre.ask("SUMMARY 2027-01-07 2027-01-07")
+    .join("\n")
     .contains("after cover:\n  09:00-09:30 1 adult on 1 day\n  09:30-10:00 1 adult on 1 day\n")
 }
 
 test "an adult who was needless is sent once the one who made them so has left" {
-  var state = State {}
-  enter(edit state, """
-    {one_of_each}
+  centre = small_centre("""
     ROOM 2027-01-04 red first-aid lead meds sen
     ADULT 2027-01-04 ann meds sen
     ADULT 2027-01-04 bea first-aid sen
     ADULT 2027-01-04 cy lead meds
-    ARRIVE 2027-01-04T09:00:00Z ann office
-    ARRIVE 2027-01-04T09:00:00Z bea office
-    ARRIVE 2027-01-04T09:00:00Z cy office
-    ARRIVE 2027-01-04T09:00:00Z kit red
-    LEAVE 2027-01-04T09:30:00Z bea
-    LEAVE 2027-01-04T10:00:00Z ann
-    LEAVE 2027-01-04T10:00:00Z cy
-    LEAVE 2027-01-04T10:00:00Z kit
+    ARRIVE @09:00 ann office
+    ARRIVE @09:00 bea office
+    ARRIVE @09:00 cy office
+    ARRIVE @09:00 kit red
+    LEAVE @09:30 bea
+    LEAVE @10:00 ann
+    LEAVE @10:00 cy
+    LEAVE @10:00 kit
     """)
-  expect send(edit state, "ACCOUNT 2027-01-04").lines()[3..].join("\n") == """
+  expect centre.ask("ACCOUNT 2027-01-04")[2..].join("\n") == """
     red: short in 60 minutes
       SHORT 09:00-10:00 (60 minutes)
         09:00-10:00 1 child with no adult; lacks 1 adult, first-aid, lead, meds, sen
@@ -132,8 +129,8 @@ test "an adult who was needless is sent once the one who made them so has left" 
           09:30-10:00 partial cover: ann from office, cy from office
           could spare any one of: ann from office, bea from office (09:00-09:30), cy from office
     """
-  expect send(edit state, "SUMMARY 2027-01-04 2027-01-04")
-    .ends_with("after cover:\n  09:30-10:00 1 adult on 1 day; with first-aid")
+  expect centre.ask("SUMMARY 2027-01-04 2027-01-04").last_items(2)
+    == ["Still lacking after cover:", "  09:30-10:00 1 adult on 1 day; with first-aid"]
 }
 
 // ## Unattended rooms
@@ -156,9 +153,9 @@ fn room_with(room: Str, children: Int, adults: [Str], born: Str = "2026-05-14") 
 
 // Each room's heading in the account, with its suggestion if it has one.
 fn outcome_of(filled_rooms: [Text]) -> List<Text> {
-  var state = State {}, found = List<Text>()
-  enter(edit state, "RATIOS 2027-01-07 strictest 0:3 24:5 36:8\n{filled_rooms.join("")}")
-  for line in send(edit state, "ACCOUNT 2027-01-07").lines()[2..] {
+  var centre = Centre {}, found = List<Text>()
+  centre.enter("RATIOS 2027-01-07 strictest 0:3 24:5 36:8\n{filled_rooms.join("")}")
+  for line in centre.ask("ACCOUNT 2027-01-07")[1..] {
     if not line.starts_with(" ") { found.push(line) }
     if line.strip_prefix("      ") is some(words) and not words.starts_with("could spare") {
       found[found.size - 1].add("; {words}")

@@ -1,9 +1,7 @@
-import ./helpers { account_of, enter, one_of_each, send, send_from_tablet }
-import ./state { State }
+import ./helpers { account_of, after_prefix, small_centre }
 
 fn checks(events: Str, date: Str = "2027-01-07") -> List<Text> {
-  account = account_of(events, date)
-  account.lines().filter_map(line => line.strip_prefix("check: ").map(rest => "{rest}"))
+  after_prefix(account_of(events, date), "check: ")
 }
 
 test "an orderly day has nothing to check, and nor has the next" {
@@ -55,37 +53,28 @@ test "events that can't be right are pointed out" {
 
 // ## A missed tap
 
-// Ann and kit are in red from 09:00, in a centre that closes at 18:00.
-fn nursery(lines: Str) -> State {
-  var centre = State {}
-  enter(edit centre, """
-    RATIOS 2027-01-04 strictest 0:3
-    CLOSING 2027-01-04 18:00
-    ROOM 2027-01-04 red
-    ROOM 2027-01-04 office
-    ADULT 2027-01-04 ann
-    CHILD kit 2026-05-14
-    ARRIVE @09:00 ann red
-    ARRIVE @09:00 kit red
-    {lines}
-    """)
-  centre
-}
+const both_arrive = "ARRIVE @09:00 ann red\nARRIVE @09:00 kit red"
 
 test "an adult who comes back without having signed out is pointed out, until the tap is sent" {
-  var centre = nursery("LEAVE @18:30 kit\nARRIVE @19:30 ann office\nLEAVE @21:00 ann")
+  var centre = small_centre(both_arrive)
+  centre.enter("LEAVE @18:30 kit\nARRIVE @19:30 ann office\nLEAVE @21:00 ann")
   missed_tap = "check: ann came in again at 19:30, so may have been away since 09:00"
-  unmended = "OK 4\nAccount of 2027-01-07\noffice: never short\nred: never short\n{missed_tap}"
-  expect send(edit centre, "ACCOUNT 2027-01-07") == unmended
-  expect send(edit centre, "SUMMARY 2027-01-07 2027-01-07")
-    .ends_with("\n{missed_tap} (1 day, first 2027-01-07)")
+  unmended: List<Text> = [
+    "Account of 2027-01-04",
+    "office: never short",
+    "red: never short",
+    missed_tap,
+  ]
+  expect centre.ask("ACCOUNT 2027-01-04") == unmended
+  expect centre.ask("SUMMARY 2027-01-04 2027-01-04").last()
+    == "{missed_tap} (1 day, first 2027-01-04)"
 
-  expect send_from_tablet(edit centre, "LEAVE @17:00 ann") == "OK"
-  mended = send(edit centre, "ACCOUNT 2027-01-07")
+  expect centre.send("LEAVE @17:00 ann", tablet: "front") == "OK"
+  mended = centre.ask("ACCOUNT 2027-01-04").join("\n")
   expect mended.contains("SHORT 17:00-18:30 (90 minutes)") and not mended.contains("check")
 
-  enter(edit centre, "VOID LEAVE @17:00 ann")
-  expect send(edit centre, "ACCOUNT 2027-01-07") == unmended
+  centre.enter("VOID LEAVE @17:00 ann")
+  expect centre.ask("ACCOUNT 2027-01-04") == unmended
 }
 
 test "coming in again is only pointed out for an adult who still counted in a room" {
@@ -104,28 +93,23 @@ test "coming in again is only pointed out for an adult who still counted in a ro
       "ann has events at 10:00 that disagree, so counts in no room until the next",
     ),
   )
-  var centre = nursery("LEAVE @16:30 kit\nLEAVE @17:00 ann\n{events}")
-  account = send(edit centre, "ACCOUNT 2027-01-07")
-  expect account.lines().filter_map(line => line.strip_prefix("check: ")).join("\n") == expected
+  centre = small_centre("{both_arrive}\nLEAVE @16:30 kit\nLEAVE @17:00 ann\n{events}")
+  expect after_prefix(centre.ask("ACCOUNT 2027-01-04"), "check: ").join("\n") == expected
 }
 
 test "one adult's checks are in order of time, and events that disagree end a stay in a room" {
-  var centre = State {}
-  enter(edit centre, """
-    {one_of_each}
-    ARRIVE 2027-01-04T09:00:00Z ann red
-    ARRIVE 2027-01-04T09:00:00Z kit red
-    LEAVE 2027-01-04T16:00:00Z kit
-    RETURN 2027-01-04T10:00:00Z ann red
-    BREAK 2027-01-04T11:00:00Z ann
-    RETURN 2027-01-04T11:00:00Z ann red
-    RETURN 2027-01-04T11:30:00Z ann red
-    ARRIVE 2027-01-04T15:00:00Z ann red
+  centre = small_centre("""
+    {both_arrive}
+    LEAVE @16:00 kit
+    RETURN @10:00 ann red
+    BREAK @11:00 ann
+    RETURN @11:00 ann red
+    RETURN @11:30 ann red
+    ARRIVE @15:00 ann red
     """)
-  account = send(edit centre, "ACCOUNT 2027-01-04")
-  expect account.lines().filter(line => line.contains("SHORT"))
-    == ["  SHORT 11:00-11:30 (30 minutes)"]
-  expect account.lines().filter(line => line.starts_with("check")) == [
+  account = centre.ask("ACCOUNT 2027-01-04")
+  expect account.filter(line => line.contains("SHORT")) == ["  SHORT 11:00-11:30 (30 minutes)"]
+  expect account.filter(line => line.starts_with("check")) == [
     "check: ann came in again at 10:00, so may have been away since 09:00",
     "check: ann has events at 11:00 that disagree, so counts in no room until the next",
     "check: ann came in again at 15:00, so may have been away since 11:30",

@@ -1,50 +1,47 @@
 import server/saved_state
-import ./helpers { centre, enter, send, send_from_tablet }
+import ./helpers { three_room_centre }
 
 test "a voided event counts for nothing, even if it arrives afterward or is sent again" {
   wrong = "LEAVE @09:00 b1"
   lines = each("{wrong}\nVOID {wrong}", "VOID {wrong}\n{wrong}", "{wrong}\nVOID {wrong}\n{wrong}")
-  var state = centre()
-  enter(edit state, "ARRIVE @08:00 b1 red")
+  var centre = three_room_centre("ARRIVE @08:00 b1 red")
   request = "ACCOUNT {each("2027-01-07", "2027-01-08")}"
-  before = send(edit state, request)
+  before = centre.ask(request)
   for line in lines.lines() {
     if line == wrong {
-      expect send_from_tablet(edit state, line).starts_with("OK")
+      expect centre.send(line, tablet: "front").starts_with("OK")
     } else {
-      enter(edit state, line)
+      centre.enter(line)
     }
   }
 
-  expect send(edit state, request) == before
+  expect centre.ask(request) == before
 }
 
 test "the coordinator is told that an event is void, even if it never arrived or is still to come" {
-  var state = centre()
-  event = "LEAVE {each("2027", "2028")}-01-07T09:00:00Z b1"
-  expect send(edit state, "VOID {event}") == "OK unseen"
-  expect send(edit state, event) fails :void
+  var centre = three_room_centre()
+  event = "LEAVE {each("2027", "2028")}-01-07@09:00 b1"
+  expect centre.send("VOID {event}") == "OK unseen"
+  expect centre.send(event) fails :void
 }
 
 test "a voided event stays on record" {
-  var state = centre()
-  enter(edit state, "ARRIVE @08:00 ann red\nARRIVE @08:00 ann blue\nVOID ARRIVE @08:00 ann red")
-  expect send(edit state, "EVENTS 2027-01-07")
-    == "OK 2\nARRIVE 2027-01-07T08:00:00Z ann blue\nVOID ARRIVE 2027-01-07T08:00:00Z ann red"
+  centre =
+    three_room_centre("ARRIVE @08:00 ann red\nARRIVE @08:00 ann blue\nVOID ARRIVE @08:00 ann red")
+  expect centre.ask("EVENTS 2027-01-07")
+    == ["ARRIVE 2027-01-07T08:00:00Z ann blue", "VOID ARRIVE 2027-01-07T08:00:00Z ann red"]
 }
 
 test "voiding an event that hasn't arrived says so, since it may have been mistyped" {
-  var state = centre()
-  enter(edit state, "LEAVE @09:00 b1")
-  expect send(edit state, "VOID LEAVE 2027-01-07T09:00:01Z b1") == "OK unseen"
-  expect send(edit state, "VOID LEAVE 2027-01-07T09:00:00Z b1") == "OK"
-  expect send(edit state, "VOID LEAVE 2027-01-07T09:00:00Z b1") == "OK duplicate"
+  var centre = three_room_centre("LEAVE @09:00 b1")
+  expect centre.send("VOID LEAVE @09:00:01 b1") == "OK unseen"
+  expect centre.send("VOID LEAVE @09:00 b1") == "OK"
+  expect centre.send("VOID LEAVE @09:00 b1") == "OK duplicate"
 }
 
 // The rule that refuses this change to the row of a departure, which was entered by these lines.
 fn rule_broken_by(lines: Str, change: fn(edit EventLog, EventKey)) -> Text? {
-  var before = centre()
-  enter(edit before, lines)
+  before = three_room_centre(lines).state
   var after = copy before, tx = saved_state.fake_tx("", Moment.epoch())
   for key in before.log.entries.all().keys() { change(edit after.log, key) }
   saved_state.run_rules(before, after, edit tx)

@@ -1,4 +1,5 @@
-// Runs requests as talk.stet does, but with no network and no disk.
+// For tests of what requests do. A `Centre` runs them as talk.stet does, but with no network and no
+// disk. To test those, or tokens, use the real server in main.tests.
 import time
 import tzdata
 import ./commands
@@ -56,60 +57,9 @@ fn Centre.spell_out(self, word: Str) -> Text {
 
 fn moment_of(text: Str) -> Moment { time.parse(text) else panic("that is a time") }
 
-// ## Centres to start from
-
-// It has `one_of_each`, and then these lines. Times are on 2027-01-04.
-pub fn small_centre(lines: Str = "") -> Centre {
-  var made = Centre { date: "2027-01-04" }
-  made.enter(one_of_each)
-  made.enter(lines)
-  made
-}
-
-// From 2026-10-01 it has these rooms and adults, each a name and then any qualifications, and the
-// babies kit and lou.
-pub fn centre_with(rooms: [Str], adults: [Str]) -> Centre {
-  var made = Centre {}
-  made.enter("RATIOS 2026-10-01 strictest 0:3 24:5 36:8")
-  made.enter("CHILD kit 2026-05-14\nCHILD lou 2026-05-14")
-  for room in rooms { made.enter("ROOM 2026-10-01 {room}") }
-  for adult in adults { made.enter("ADULT 2026-10-01 {adult}") }
-  made
-}
-
-// The time at which every request is sent.
-fn now() -> Moment {
-  time.parse("2027-12-01T12:00:00Z") else panic("that is a time")
-}
-
-pub fn send(edit state: State, line: Str) -> Text {
-  local = tzdata.load("Europe/London") else panic("that is a zone")
-  reply = match protocol.parse(line) {
-    :command(command) => commands.run(edit state, command, :coordinator, "maria", now())
-    :query(query) => queries.run(state, query, local, now())
-  }
-
-  reply.trim_end()
-}
-
-pub fn send_from_tablet(edit state: State, event: Str) -> Text {
-  :command(command) = protocol.parse(with_full_times(event)) else panic("that is a command")
-  commands.run(edit state, command, :tablet, "front", now()).trim_end()
-}
-
-// Sends each line as the coordinator.
-pub fn enter(edit state: State, lines: Str) {
-  for line in lines.lines() {
-    expect send(edit state, with_full_times(line)).starts_with("OK")
-  }
-}
-
-// Writes out a time such as @08:30 as that time on 2027-01-07.
-fn with_full_times(line: Str) -> Text { line.words().map(word => spell_out(word)).join(" ") }
-
-fn spell_out(word: Str) -> Text {
-  clock = word.strip_prefix("@") else return word
-  if clock.size == 5 { "2027-01-07T{clock}:00Z" } else { "2027-01-07T{clock}Z" }
+// The lines that begin with `prefix`, without it.
+pub fn after_prefix(lines: [Text], prefix: Str) -> List<Text> {
+  lines.filter_map(line => line.strip_prefix(prefix).map(rest => "{rest}"))
 }
 
 // The events of someone who is in a room from 09:00 to 10:00 UTC on 2027-01-07.
@@ -117,10 +67,31 @@ pub fn hour_in(room: Str, person: Str) -> Text {
   "ARRIVE 2027-01-07T09:00:00Z {person} {room}\nLEAVE 2027-01-07T10:00:00Z {person}\n"
 }
 
-// A centre where one adult may have two babies (b1 to b5) or four older children (k1 to k5).
-pub fn centre() -> State {
-  var state = State {}
-  enter(edit state, """
+// ## Centres to start from. `Centre {}` has nothing entered.
+
+pub const small_centre_entries = """
+  RATIOS 2027-01-04 strictest 0:3
+  CLOSING 2027-01-04 18:00
+  ROOM 2027-01-04 red
+  ROOM 2027-01-04 office
+  ADULT 2027-01-04 ann
+  CHILD kit 2026-05-14
+  """
+
+// For following one adult and one child. It has those entries and then these lines, and its date is
+// 2027-01-04.
+pub fn small_centre(lines: Str = "") -> Centre {
+  var centre = Centre { date: "2027-01-04" }
+  centre.enter(small_centre_entries)
+  centre.enter(lines)
+  centre
+}
+
+// For ratios and cover. One adult may have two babies (b1 to b5) or four older children (k1 to k5),
+// and it never closes. These lines follow its entries.
+pub fn three_room_centre(lines: Str = "") -> Centre {
+  var centre = Centre {}
+  centre.enter("""
     RATIOS 2027-01-01 strictest 0:2 24:4
     ROOM 2027-01-01 red first-aid
     ROOM 2027-01-01 blue
@@ -130,26 +101,23 @@ pub fn centre() -> State {
     ADULT 2027-01-01 cy
     ADULT 2027-01-01 dee
     """)
-  for n in 1..=5 {
-    enter(edit state, "CHILD b{n} 2026-06-01\nCHILD k{n} 2024-01-01")
-  }
-
-  state
+  for n in 1..=5 { centre.enter("CHILD b{n} 2026-06-01\nCHILD k{n} 2024-01-01") }
+  centre.enter(lines)
+  centre
 }
 
-// The account that `centre` gives after these lines, without the count that comes before it.
-pub fn account_of(lines: Str, date: Str = "2027-01-07") -> Text {
-  var state = centre()
-  enter(edit state, lines)
-  send(edit state, "ACCOUNT {date}").lines()[1..].join("\n")
+// The account that `three_room_centre` gives after these lines.
+pub fn account_of(lines: Str, date: Str = "2027-01-07") -> List<Text> {
+  three_room_centre(lines).ask("ACCOUNT {date}")
 }
 
-// The entries of a centre with one adult and one child, which closes at 18:00.
-pub const one_of_each = """
-  RATIOS 2027-01-04 strictest 0:3
-  CLOSING 2027-01-04 18:00
-  ROOM 2027-01-04 red
-  ROOM 2027-01-04 office
-  ADULT 2027-01-04 ann
-  CHILD kit 2026-05-14
-  """
+// For rooms and adults of a test's own, each a name and then any qualifications. They're entered
+// from 2026-10-01, and kit and lou are babies.
+pub fn centre_with(rooms: [Str], adults: [Str]) -> Centre {
+  var centre = Centre {}
+  centre.enter("RATIOS 2026-10-01 strictest 0:3 24:5 36:8")
+  centre.enter("CHILD kit 2026-05-14\nCHILD lou 2026-05-14")
+  for room in rooms { centre.enter("ROOM 2026-10-01 {room}") }
+  for adult in adults { centre.enter("ADULT 2026-10-01 {adult}") }
+  centre
+}

@@ -6,7 +6,7 @@ import server/scenarios {
   checkpoint, close, power_loss, send_sigterm, set_disk_fault, start, write_bytes,
   write_bytes_until,
 }
-import ./helpers { hour_in, one_of_each }
+import ./helpers { hour_in, small_centre_entries }
 import ./model { Model }
 import ./model_account
 import ./sample_days { SampleDay }
@@ -303,7 +303,7 @@ test "a closing time that's refused changes nothing, and leaves the connection o
 
 test "a refused write, or forgetting a name that's nobody's, leaves the entries as they were" {
   with_server(() => {
-    expect ask(one_of_each) == "OK\n".repeat(6).trim_end()
+    expect ask(small_centre_entries) == "OK\n".repeat(6).trim_end()
     before = ask("SETUP 2027-01-04")
     for (request, reply) in [
       ("CHILD ann 2025-01-01", "ERR name_taken a child and an adult can't share a name"),

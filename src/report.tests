@@ -1,9 +1,7 @@
-import ./helpers { account_of, centre, enter, send }
+import ./helpers { account_of, after_prefix, three_room_centre }
 
 fn stretches(events: Str, date: Str = "2027-01-07") -> List<Text> {
-  account_of(events, date)
-    .lines()
-    .filter_map(line => line.strip_prefix("  SHORT ").map(rest => "{rest}"))
+  after_prefix(account_of(events, date), "  SHORT ")
 }
 
 test "a stretch is split wherever what the room lacked changed" {
@@ -16,7 +14,7 @@ test "a stretch is split wherever what the room lacked changed" {
     RETURN @09:25 ann red
     LEAVE @09:25 b1
     """
-  expect account_of(events) == """
+  expect account_of(events).join("\n") == """
     Account of 2027-01-07
     blue: never short
     green: never short
@@ -34,7 +32,7 @@ test "a stretch is split wherever what the room lacked changed" {
 
 test "a room with enough adults is short without its qualification" {
   expect account_of("ARRIVE @08:00 cy red\nARRIVE @09:00 b1 red\nARRIVE @10:00 ann red")
-    .contains("09:00-10:00 1 child with cy; lacks first-aid")
+    .has("    09:00-10:00 1 child with cy; lacks first-aid")
 }
 
 test "a handover at one instant leaves no gap" {
@@ -46,7 +44,7 @@ test "a handover at one instant leaves no gap" {
 test "a minute counts once if the room was short in any part of it" {
   events = "ARRIVE @08:00:50 b1 red\nLEAVE @08:01:10 b1\nARRIVE @08:01:30 b1 red\nLEAVE @08:02 b1"
   expect stretches(events) == ["08:00:50-08:01:10 (2 minutes)", "08:01:30-08:02 (1 minute)"]
-  expect account_of(events).contains("red: short in 2 minutes")
+  expect account_of(events).has("red: short in 2 minutes")
 }
 
 test "a child who was never signed out leaves the room short on later days, however long they are" {
@@ -58,9 +56,9 @@ test "a child who was never signed out leaves the room short on later days, howe
 }
 
 test "today's account stops at the present" {
-  events = "ARRIVE 2027-12-01T11:00:00Z b1 red\nLEAVE 2027-12-01T12:03:00Z b1"
+  events = "ARRIVE 2027-12-01@11:00 b1 red\nLEAVE 2027-12-01@12:03 b1"
   expect stretches(events, "2027-12-01") == ["11:00-12:00 (60 minutes)"]
-  expect account_of(events, "2027-12-01").starts_with("Account of 2027-12-01, until 12:00\n")
+  expect account_of(events, "2027-12-01")[0] == "Account of 2027-12-01, until 12:00"
 }
 
 test "a child's ratio changes on their birthday, and is the strictest if their age isn't known" {
@@ -72,9 +70,9 @@ test "a child's ratio changes on their birthday, and is the strictest if their a
 }
 
 test "there's no account of a day without ratios, or of one that hasn't begun" {
-  var state = centre()
-  expect send(edit state, "ACCOUNT {each("2026-12-31", "0000-01-01")}") fails :no_ratios
-  expect send(edit state, "ACCOUNT {each("2027-12-02", "9999-12-31")}") fails :future
+  centre = three_room_centre()
+  expect centre.ask("ACCOUNT {each("2026-12-31", "0000-01-01")}") fails :no_ratios
+  expect centre.ask("ACCOUNT {each("2027-12-02", "9999-12-31")}") fails :future
 }
 
 test "when only the cover changes, the room is described once and each adult is named once" {
@@ -88,7 +86,7 @@ test "when only the cover changes, the room is described once and each adult is 
     LEAVE @09:40 cy
     LEAVE @10:00 b1
     """
-  expect account_of(events) == """
+  expect account_of(events).join("\n") == """
     Account of 2027-01-07
     blue: short in 60 minutes
       SHORT 09:00-10:00 (60 minutes)
