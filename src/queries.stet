@@ -1,29 +1,29 @@
-// The requests that only read.
+// The requests that only read. This looks up their answers, and listings.stet, report.stet and
+// summary_report.stet put them into words.
 import time { Date }
 import zone { Zone }
 import ./account { Records }
 import ./attendance { Attendance }
 import ./closing
 import ./days { Day }
-import ./event_log { EventLog, Logged }
+import ./event_log { EventLog }
 import ./events { Event }
+import ./listings
 import ./protocol { Query }
-import ./register { Setup }
 import ./rejection { Rejection }
 import ./report
 import ./state { State }
 import ./summary { Summary }
 import ./summary_report
-import ./whereabouts { Kind }
 
 const max_summary_days = 366
 
 // Returns the reply.
 pub fn run(state: State, query: Query, local: Zone, now: Moment) -> Text {
   lines = match query {
-    :events(date) => state.log.logged(Day.of(date, local)).map(logged => event_line(logged))
-    :setup(date) => setup_lines(state.register.on(date))
-    :who(at) => who_lines(state, at, local)
+    :events(date) => listings.event_lines(state.log.logged(Day.of(date, local)))
+    :setup(date) => listings.setup_lines(state.register.on(date))
+    :who(at) => listings.who_lines(attendance_at(state, at, local))
     :account(date) => account_lines(state, Day.of(date, local), local, now)
     :summary(from, to) => summary_lines(state, from, to, local, now)
   }
@@ -68,50 +68,41 @@ pub fn records_of(
 }
 
 fn summary_lines(state: State, from: Date, to: Date, local: Zone, now: Moment) -> List<Text> {
-  if not (0 <= time.days_between(from, to) < max_summary_days) { fail Rejection.bad_range }
-  var day = Day.of(from, local), found = Summary()
-  if day.start >= now { fail Rejection.future }
+  covered = days_to_summarize(from, to, local, now)
+  [summary_report.heading(from, covered[covered.size - 1], now, local)]
+    + summary_report.lines(add_up(state, covered, local, now))
+}
 
-  // This looks up everyone who ever came, so it's only done for the first day.
-  var earlier = state.log.last_before(day)
+// The days from `from` until `to` or today, whichever is first. There's always at least one.
+fn days_to_summarize(from: Date, to: Date, local: Zone, now: Moment) -> List<Day> {
+  if not (0 <= time.days_between(from, to) < max_summary_days) { fail Rejection.bad_range }
+  if Day.of(from, local).start >= now { fail Rejection.future }
+
+  var found = List<Day>()
   for date in from.through(to) {
     day = Day.of(date, local)
-
-    // At the instant of midnight, today has no account yet.
-    if day.start < now {
-      records = records_of(state, day, earlier, local, now)
-      found.add_day(records, local)
-      earlier = attendance.left_open(records.earlier + records.events)
-    }
-
+    found.push(day)
     if now < day.end { break }
   }
 
-  ["Summary of {from} to {report.day_so_far(day, now, local)}"] + summary_report.lines(found)
+  found
 }
 
-fn event_line(logged: Logged) -> Text {
-  if logged.is_void { "VOID {logged.event.line()}" } else { logged.event.line() }
-}
-
-fn setup_lines(setup: Setup) -> List<Text> {
-  var lines = List<Text>()
-  if setup.ratios is some(ratios) {
-    bands = ratios.bands.map(band => "{band.from_months}:{band.ratio}")
-    lines.push("ratios {ratios.mixed_ages.name} {bands.join(" ")}")
+// `last_before` looks up everyone who ever came, so it's only called for the first day. Each day
+// then hands the next what it left open.
+fn add_up(state: State, covered: [Day], local: Zone, now: Moment) -> Summary {
+  var found = Summary(), earlier = state.log.last_before(covered[0])
+  for day in covered {
+    if day.start >= now { continue }  // At the instant of midnight, today has no account yet.
+    records = records_of(state, day, earlier, local, now)
+    found.add_day(records, local)
+    earlier = attendance.left_open(records.earlier + records.events)
   }
 
-  if setup.closing is some(at) {
-    lines.push("closing {at.hour.zero_pad(2)}:{at.minute.zero_pad(2)}")
-  }
-
-  for name, needs in setup.rooms { lines.push("room {name} {needs.join(" ")}".trim_end()) }
-  for name, holds in setup.adults { lines.push("adult {name} {holds.join(" ")}".trim_end()) }
-  for name, born in setup.children { lines.push("child {name} {born}") }
-  lines
+  found
 }
 
-fn who_lines(state: State, at: Moment, local: Zone) -> List<Text> {
+fn attendance_at(state: State, at: Moment, local: Zone) -> Attendance {
   day = Day.of(local.to_local(at).date, local)
   setup = state.register.on(day.date)
   var present = Attendance.at_midnight(setup, state.log.last_before(day))
@@ -120,12 +111,5 @@ fn who_lines(state: State, at: Moment, local: Zone) -> List<Text> {
     if event.at <= at { present.observe(setup, event) }
   }
 
-  var lines = List<Text>()
-  for room in present.rooms() {
-    for kind in Kind.all {
-      for name in present.in_room(room, kind) { lines.push("{room} {kind.name} {name}") }
-    }
-  }
-
-  lines
+  present
 }

@@ -1,9 +1,17 @@
 // Puts a summary into words for the coordinator.
+import time { Date }
+import zone { Zone }
+import ./days { Day }
 import ./half_hours { HalfHour }
 import ./names { Name }
+import ./report
 import ./summary { LackTotals, RoomTotals, Summary, Tally }
 
 const weekday_names: List<Text> = ["Mon", "Tue", "Wed", "Thu", "Fri", "Sat", "Sun"]
+
+pub fn heading(from: Date, last: Day, now: Moment, local: Zone) -> Text {
+  "Summary of {from} to {report.day_so_far(last, now, local)}"
+}
 
 // The lines that follow the heading.
 pub fn lines(found: Summary) -> List<Text> {
