@@ -10,6 +10,7 @@ import ./event_log { EventLog }
 import ./events { Event }
 import ./listings
 import ./protocol { Query }
+import ./register { Setup }
 import ./rejection { Rejection }
 import ./report
 import ./state { State }
@@ -33,10 +34,38 @@ pub fn run(state: State, query: Query, local: Zone, now: Moment) -> Text {
   reply
 }
 
-fn account_lines(state: State, day: Day, local: Zone, now: Moment) -> List<Text> {
-  report.lines(records_of(state, day, state.log.last_before(day), local, now), local)
+// ## Reading a day
+
+// All that's known of a day, whatever the time is. WHO and the accounts both start from this.
+data WholeDay {
+  setup: Setup,
+  earlier: List<Event>,  // the last events before the day, of at least those who weren't signed out
+  logged: List<Event>,   // all of its own that aren't void, even those ahead of the server's clock
+  guessed: List<Event>,  // the departures that are supposed at closing
 }
 
+fn WholeDay.read(state: State, day: Day, take earlier: List<Event>, local: Zone) -> WholeDay {
+  setup = state.register.on(day.date)
+  logged = state.log.during(day)
+  guessed = closing.guess_departures(logged, setup, day, local)
+  WholeDay { setup, earlier, logged, guessed }
+}
+
+// WHO is about one instant, so the events at that instant count. It judges no shortage, so unlike
+// an account it needs no ratios, and answers for a time that's still to come.
+fn attendance_at(state: State, at: Moment, local: Zone) -> Attendance {
+  day = Day.of(local.to_local(at).date, local)
+  whole = WholeDay.read(state, day, state.log.last_before(day), local)
+  var present = Attendance.at_midnight(whole.setup, whole.earlier)
+  for event in whole.logged + whole.guessed {
+    if event.at <= at { present.observe(whole.setup, event) }
+  }
+
+  present
+}
+
+// An account is about the time before the present, so an event at that instant doesn't count yet. A
+// guessed departure at it is kept, so that its check is there from the very instant of closing.
 pub fn records_of(
   state: State,
   day: Day,
@@ -51,20 +80,24 @@ pub fn records_of(
   }
 
   if day.start >= now { fail Rejection.future }
-  setup = state.register.on(day.date)
-  ratios = setup.ratios else fail Rejection.no_ratios
-  logged = state.log.during(day)
-  guessed = closing.guess_departures(logged, setup, day, local)
+  ratios = state.register.ratios_on(day.date) else fail Rejection.no_ratios
+  whole = WholeDay.read(state, day, earlier, local)
   until = min(day.end, now)
   Records {
     day,
     until,
-    setup,
+    setup: take whole.setup,
     ratios,
-    earlier,
-    events: logged.filter(event => event.at < until),
-    guessed: guessed.filter(event => event.at <= until),
+    earlier: take whole.earlier,
+    events: whole.logged.filter(event => event.at < until),
+    guessed: whole.guessed.filter(event => event.at <= until),
   }
+}
+
+// ## Accounts and summaries
+
+fn account_lines(state: State, day: Day, local: Zone, now: Moment) -> List<Text> {
+  report.lines(records_of(state, day, state.log.last_before(day), local, now), local)
 }
 
 fn summary_lines(state: State, from: Date, to: Date, local: Zone, now: Moment) -> List<Text> {
@@ -100,16 +133,4 @@ fn add_up(state: State, covered: [Day], local: Zone, now: Moment) -> Summary {
   }
 
   found
-}
-
-fn attendance_at(state: State, at: Moment, local: Zone) -> Attendance {
-  day = Day.of(local.to_local(at).date, local)
-  setup = state.register.on(day.date)
-  var present = Attendance.at_midnight(setup, state.log.last_before(day))
-  logged = state.log.during(day)
-  for event in logged + closing.guess_departures(logged, setup, day, local) {
-    if event.at <= at { present.observe(setup, event) }
-  }
-
-  present
 }

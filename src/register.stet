@@ -115,11 +115,15 @@ fn next_date(history: QualificationHistory, name: Name, from: Date) -> Date? {
   history.all().under(name).after((name, from)).limit(1).keys().first()?.1
 }
 
+pub fn Register.ratios_on(self, date: Date) -> Ratios? {
+  var latest = @ratios.all().through(date).reversed()
+  latest.next()?.value()
+}
+
 pub fn Register.on(self, date: Date) -> Setup {
-  var latest_ratios = @ratios.all().through(date).reversed()
   var latest_closings = @closings.all().through(date).reversed()
   Setup {
-    ratios: latest_ratios.next()?.value(),
+    ratios: @ratios_on(date),
     closing: latest_closings.next()?.value().at,
     rooms: in_force(@rooms, date),
     adults: in_force(@adults, date),
