@@ -18,6 +18,20 @@ pub spec fn Attendance.agrees_with(self, setup: Setup) -> Bool {
   every name, person in @people { person.kind == setup.kind_of(name) }
 }
 
+// Where these events leave everyone who has any.
+pub fn Attendance.after(setup: Setup, history: [Event]) -> Attendance {
+  claim result.agrees_with(setup) and result.seen == history
+
+  var attendance = Attendance {}
+  for done, event in history {
+    invariant attendance.agrees_with(setup) and attendance.seen == history[..done]
+
+    attendance.observe(setup, event)
+  }
+
+  attendance
+}
+
 // Whether a child's last events before the day leave them in a room.
 pub spec fn is_carried_over(person: Name, setup: Setup, earlier: [Event]) -> Bool {
   setup.kind_of(person) is :child
@@ -32,13 +46,7 @@ pub fn Attendance.at_midnight(setup: Setup, earlier: [Event]) -> Attendance {
     result.seen.has(event) == (earlier.has(event) and is_carried_over(event.person, setup, earlier))
   }
 
-  var attendance = Attendance {}
-  for at, event in earlier {
-    invariant attendance.agrees_with(setup) and attendance.seen == earlier[..at]
-
-    attendance.observe(setup, event)
-  }
-
+  attendance = Attendance.after(setup, earlier)
   proof who_stays_overnight(attendance, setup)
   var people = take attendance.people
   people.retain((_, person) => person.kind is :child and not person.rooms_named().is_empty())
@@ -65,8 +73,18 @@ pub spec fn is_left_open(event: Event, history: [Event]) -> Bool {
 pub fn left_open(history: [Event]) -> List<Event> {
   claim every event: Event { result.has(event) == is_left_open(event, history) }
 
-  overnight = Attendance.at_midnight(Setup.empty(), history)
-  overnight.people.values().flat_map(person => person.latest)
+  var people = Map<Name, Whereabouts>()
+  for done, event in history {
+    invariant every earlier in history[..done] { people.has(earlier.person) }
+    invariant every name, person in people {
+      person.kind is :child and person.has_followed(name, history[..done])
+    }
+
+    people.get_or_insert(event.person, Whereabouts(:child)).observe(event)
+  }
+
+  people.retain((_, person) => not person.rooms_named().is_empty())
+  people.values().flat_map(person => person.latest)
 }
 
 // Every child is just where they would be if nothing had been dropped, whatever happens later. What

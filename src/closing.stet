@@ -45,13 +45,7 @@ pub fn guess_departures(logged: [Event], setup: Setup, day: Day, local: Zone) ->
   }
 
   closes = setup.closing?.on(day, local) else return []
-  var last_seen = Attendance.at_midnight(setup, earlier: [])
-  for done, event in logged {
-    invariant last_seen.agrees_with(setup) and last_seen.seen == logged[..done]
-
-    last_seen.observe(setup, event)
-  }
-
+  last_seen = Attendance.after(setup, logged)
   var guessed = List<Event>()
   for name, person in last_seen.people {
     invariant every event: Event {

@@ -25,10 +25,6 @@ pub data Setup {
   children: Map<Name, Date>,      // when each was born
 }
 
-pub fn Setup.empty() -> Setup {
-  Setup { ratios: none, closing: none, rooms: Map(), adults: Map(), children: Map() }
-}
-
 // A stranger is taken for a child, since taking them for an adult could hide a shortage.
 pub fn Setup.kind_of(self, person: Name) -> Kind {
   if @adults.has(person) { :adult } else { :child }
