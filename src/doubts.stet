@@ -3,7 +3,7 @@ part proofs/doubts
 
 import ./account { Records }
 import ./attendance { Attendance }
-import ./events { Event }
+import ./events { Action, Event }
 import ./names { Name }
 import ./whereabouts { Kind, Whereabouts }
 
@@ -28,99 +28,142 @@ pub fn find(records: Records) -> List<Doubt> {
   }
 
   overnight = Attendance.at_midnight(records.setup, records.earlier)
-  rooms_used = overnight.rooms() + records.events.filter_map(event => event.action.room())
-  var found = List<Doubt>()
-  for room in Set.of(rooms_used).keys().sorted() {
-    if not records.setup.rooms.has(room) { found.push(:unknown_room(room)) }
-  }
-
+  var found = unknown_rooms(records, overnight)
   by_person = records.events.group_by(event => event.person)
   people = Set.of(overnight.people.keys() + by_person.keys()).keys().sorted()
   prove every entry in records.events { people.has(entry.person) }
   for done, person in people {
     invariant every other in people[..done] {
-      if records.setup.adults.has(other) { points_out_returns(found, other, records.events) }
+      if records.setup.adults.has(other) {
+        doubts_coming_in_again(
+          found,
+          records.events.filter(it => it.person == other),
+          records.events,
+        )
+      }
     }
 
     proof own_events_are_in_order(records, person)
-    found += about_person(
-      records,
-      person,
-      overnight.people.has(person),
-      by_person.get(person) else [],
-    )
+    at_midnight = overnight.people.get(person) else Whereabouts(records.setup.kind_of(person))
+    found += about_person(records, person, at_midnight, by_person.get(person) else [])
   }
 
   found
 }
 
+// Follows a person from where they were at midnight, through their own events of the day.
 fn about_person(
   records: Records,
   person: Name,
-  is_carried_over: Bool,
+  take so_far: Whereabouts,
   history: [Event],
 ) -> List<Doubt> {
+  proved require so_far.kind == records.setup.kind_of(person)
+  proved require so_far.kind is :child or so_far.seen.is_empty()
   proved require account.is_in_order(history)
   proved require every event: Event {
     history.has(event) == (records.events.has(event) and event.person == person)
   }
 
-  claim if records.setup.adults.has(person) { points_out_returns(result, person, records.events) }
+  claim if records.setup.adults.has(person) {
+    doubts_coming_in_again(result, history, records.events)
+  }
 
-  kind = records.setup.kind_of(person)
-  var found = List<Doubt>()
-  if kind is :child and records.age_in_months(person) is none { found.push(:unknown_age(person)) }
-  if is_carried_over { found.push(:carried_over(person)) }
-
-  var is_signed_in = is_carried_over, so_far = Whereabouts(kind)
+  var found = those_found([unknown_age(records, person, so_far.kind), carried_over(person, so_far)])
   instants = history.chunks_by(event => event.at)
   proof account.instants_are_in_order(history)
   for done, simultaneous in instants {
-    invariant so_far.kind == kind
-    invariant kind is :child or every event: Event {
+    invariant so_far.kind == records.setup.kind_of(person)
+    invariant so_far.kind is :child or every event: Event {
       so_far.seen.has(event) == any instant in instants[..done] { instant.has(event) }
     }
 
-    invariant kind is :child or every instant in instants[..done] {
-      points_out_returns_among(found, instant, records.events)
+    invariant so_far.kind is :child or every instant in instants[..done] {
+      doubts_coming_in_again(found, instant, records.events)
     }
 
     proof earlier_instants_decide(so_far, person, records.events, history, instants, done)
-    at = simultaneous[0].at
-    actions =
-      simultaneous.filter(event => whereabouts.applies(event, kind)).map(event => event.action)
-    if actions.size < simultaneous.size { found.push(:ignored_break(person, at)) }
-    if actions.is_empty() { continue }
+    found += about_instant(simultaneous, so_far)
+    so_far.observe_all(simultaneous)
+  }
 
-    if actions.any(action => action.room() != actions[0].room()) {
-      found.push(:conflict(person, kind, at))
-    } else if kind is :adult
-        and actions.any(action => action is :arrive(_) | :end_break(_))
-        and so_far.in_a_room_since() is some(since) {
-      found.push(:came_in_again(person, at, since))
-    }
+  found + those_found([missing_departure(records, person, so_far)])
+}
 
-    if not is_signed_in and not actions.any(action => action is :arrive(_)) {
-      found.push(:no_arrival(person, at))
-    }
-
-    is_signed_in = actions.any(action => action is not :leave)
-    prove kind is :child or points_out_returns_among(found, simultaneous, records.events)
-    spec before = so_far.seen
-    for seen, event in simultaneous {
-      invariant so_far.kind == kind and so_far.seen == before + simultaneous[..seen]
-
-      so_far.observe(event)
+// These are all of one person's events at one time. `before` is where their earlier ones left them.
+fn about_instant(simultaneous: [Event], before: Whereabouts) -> List<Doubt> {
+  require not simultaneous.is_empty()
+  claim if before.kind is :adult and any room: Name { before.counts_in(room) } {
+    every entry in simultaneous {
+      if entry.action is :arrive(_) | :end_break(_) {
+        any doubt in result { doubt.is_about(simultaneous[0]) }
+      }
     }
   }
 
+  Event { person, at, .. } = simultaneous[0]
+  actions =
+    simultaneous.filter(event => whereabouts.applies(event, before.kind)).map(event => event.action)
+  those_found([
+    ignored_break(person, at, simultaneous, before.kind),
+    conflict(person, at, actions, before.kind) else came_in_again(person, at, actions, before),
+    no_arrival(person, at, actions, before),
+  ])
+}
+
+fn those_found(doubts: [Doubt?]) -> List<Doubt> { doubts.filter_map(doubt => doubt) }
+
+// ## Each kind of check
+
+fn unknown_rooms(records: Records, overnight: Attendance) -> List<Doubt> {
+  used = overnight.rooms() + records.events.filter_map(event => event.action.room())
+  unknown = Set.of(used).keys().filter(room => not records.setup.rooms.has(room))
+  unknown.sorted().map(room => Doubt.unknown_room(room))
+}
+
+fn unknown_age(records: Records, person: Name, kind: Kind) -> Doubt? {
+  if kind is :child and records.age_in_months(person) is none { :unknown_age(person) } else { none }
+}
+
+fn carried_over(person: Name, at_midnight: Whereabouts) -> Doubt? {
+  if at_midnight.is_signed_in() { :carried_over(person) } else { none }
+}
+
+fn ignored_break(person: Name, at: Moment, simultaneous: [Event], kind: Kind) -> Doubt? {
+  if simultaneous.all(event => whereabouts.applies(event, kind)) { return none }
+  :ignored_break(person, at)
+}
+
+// Here and below, `actions` are those at one instant, without a child's break.
+fn conflict(person: Name, at: Moment, actions: [Action], kind: Kind) -> Doubt? {
+  if actions.all(action => action.room() == actions[0].room()) { return none }
+  :conflict(person, kind, at)
+}
+
+// An adult on a break is signed in but in no room, so this doesn't go by `is_signed_in`.
+fn came_in_again(person: Name, at: Moment, actions: [Action], before: Whereabouts) -> Doubt? {
+  comes_in = actions.any(action => action is :arrive(_) | :end_break(_))
+  if before.kind is :child or not comes_in { return none }
+  :came_in_again(person, at, try before.in_a_room_since())
+}
+
+fn no_arrival(person: Name, at: Moment, actions: [Action], before: Whereabouts) -> Doubt? {
+  arrives = actions.any(action => action is :arrive(_))
+  if actions.is_empty() or arrives or before.is_signed_in() { return none }
+  :no_arrival(person, at)
+}
+
+// Unless it was guessed at closing, a departure isn't missed until the day is over.
+fn missing_departure(records: Records, person: Name, last: Whereabouts) -> Doubt? {
   if records.guessed.first_where(event => event.person == person) is some(departure) {
-    found.push(:taken_to_have_left(person, departure.at))
-  } else if is_signed_in and records.until == records.day.end {
-    found.push(:no_departure(person))
+    return :taken_to_have_left(person, departure.at)
   }
 
-  found
+  if last.is_signed_in() and records.until == records.day.end {
+    :no_departure(person)
+  } else {
+    none
+  }
 }
 
 // ## Only claims use these

@@ -81,6 +81,19 @@ pub fn Whereabouts.observe(edit self, event: Event) {
   }
 }
 
+pub fn Whereabouts.observe_all(edit self, more: [Event]) {
+  claim @kind == old @kind and @seen == old @seen + more
+
+  for done, event in more {
+    invariant @kind == old @kind and @seen == old @seen + more[..done]
+
+    @observe(event)
+  }
+}
+
+// Someone can be signed in and count in no room, as on a break, or if their events disagree.
+pub fn Whereabouts.is_signed_in(self) -> Bool { @latest.any(event => event.action is not :leave) }
+
 pub fn Whereabouts.counts_in(self, room: Name) -> Bool {
   match @kind {
     :child => @latest.any(event => event.action.enters(room))

@@ -1,15 +1,8 @@
 // Why going through each person's instants in order finds every adult who comes in again.
 part of doubts
 
-spec fn points_out_returns(found: [Doubt], person: Name, events: [Event]) -> Bool {
-  every entry in events {
-    if entry.person == person and comes_in_again(entry, events) {
-      any doubt in found { doubt.is_about(entry) }
-    }
-  }
-}
-
-spec fn points_out_returns_among(found: [Doubt], entries: [Event], events: [Event]) -> Bool {
+// Each of these entries that's an ARRIVE or a RETURN of an adult who was in a room has its doubt.
+spec fn doubts_coming_in_again(found: [Doubt], entries: [Event], events: [Event]) -> Bool {
   every entry in entries {
     if comes_in_again(entry, events) {
       any doubt in found { doubt.is_about(entry) }
