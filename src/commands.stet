@@ -4,6 +4,7 @@ import ./event_log { Standing }
 import ./events { Event }
 import ./names { Name }
 import ./protocol { Command, Role }
+import ./register { Entry }
 import ./rejection { Rejection }
 import ./state { State, Usage }
 
@@ -77,28 +78,58 @@ pub fn run(edit state: State, command: Command, role: Role, sender: Str, now: Mo
     }
   }
 
-  var reply = "OK\n"
-  match command {
-    :record(event) => {
-      if role is :coordinator and state.log.is_void(event) { fail Rejection.void }
-      if event.at > now + max_clock_lead { fail Rejection.future }
-      is_new_to_log = state.log.add(event)
-      is_new = if role is :tablet { state.receipts.add(sender, event) } else { is_new_to_log }
-      if not is_new { return "OK duplicate\n" }
-    }
-    :void(event) => match state.log.void(event) {
-      :voided => {}
-      :already_void => return "OK duplicate\n"
-      :not_yet_seen => reply = "OK unseen\n"
-    }
-    :enter(entry) => {
-      state.register.enter(entry)
-      if state.register.end_of(entry) is some(date) { reply = "OK until {date}\n" }
-    }
+  outcome = match command {
+    :record(event) => record(edit state, event, role, sender, now)
+    :void(event) => void(edit state, event)
+    :enter(entry) => enter(edit state, entry)
   }
 
-  count_write(edit state, usage_key(role, sender), time.date(now))
-  reply
+  if outcome.counts_toward_quota() {
+    count_write(edit state, usage_key(role, sender), time.date(now))
+  }
+
+  outcome.reply()
+}
+
+// What came of a write that was accepted.
+type Outcome = saved | saved_until(time.Date) | voided_unseen | duplicate
+
+fn Outcome.reply(self) -> Text {
+  match self {
+    :saved => "OK\n"
+    :saved_until(date) => "OK until {date}\n"
+    :voided_unseen => "OK unseen\n"
+    :duplicate => "OK duplicate\n"
+  }
+}
+
+// A duplicate is free, so that sending an event again is safe even once the quota is used up.
+fn Outcome.counts_toward_quota(self) -> Bool {
+  match self {
+    :saved | :saved_until(_) | :voided_unseen => true
+    :duplicate => false
+  }
+}
+
+fn record(edit state: State, event: Event, role: Role, sender: Str, now: Moment) -> Outcome {
+  if role is :coordinator and state.log.is_void(event) { fail Rejection.void }
+  if event.at > now + max_clock_lead { fail Rejection.future }
+  is_new_to_log = state.log.add(event)
+  is_new = if role is :tablet { state.receipts.add(sender, event) } else { is_new_to_log }
+  if is_new { :saved } else { :duplicate }
+}
+
+fn void(edit state: State, event: Event) -> Outcome {
+  match state.log.void(event) {
+    :voided => :saved
+    :not_yet_seen => :voided_unseen
+    :already_void => :duplicate
+  }
+}
+
+fn enter(edit state: State, entry: Entry) -> Outcome {
+  state.register.enter(entry)
+  if state.register.end_of(entry) is some(date) { :saved_until(date) } else { :saved }
 }
 
 spec fn standing_after(command: Command, event: Event, before: Standing) -> Standing {
