@@ -66,7 +66,7 @@ fn attendance_at(state: State, at: Moment, local: Zone) -> Attendance {
 
 // An account is about the time before the present, so an event at that instant doesn't count yet. A
 // guessed departure at it is kept, so that its check is there from the very instant of closing.
-pub fn records_of(
+fn records_of(
   state: State,
   day: Day,
   take earlier: List<Event>,

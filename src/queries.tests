@@ -132,6 +132,39 @@ test "every answer is the same in any order of arrival, and with repeats" (seed:
   }
 }
 
+// What an entry is for. Of two for the same thing, the order matters.
+fn subject_of(step: Step) -> Text {
+  match step {
+    :ratios(from, _, _) => "RATIOS {from}"
+    :closing(from, _) => "CLOSING {from}"
+    :room(from, name, _) => "ROOM {from} {name}"
+    :adult(from, name, _) => "ADULT {from} {name}"
+    :child(name, _) => "CHILD {name}"
+    :tap(_) | :void(_) | :forget(_) => step.line()
+  }
+}
+
+// This adds to the test above that the entries are shuffled and repeated too, and that the
+// coordinator sends the events. So it has only requests that are accepted in any order.
+test "the account's text is the same in any order of arrival, and with repeats" (seed: Int) {
+  var rng = random.new(seed)
+  day = SampleDay.draw(edit rng)
+  steps = day.steps.filter(step => match step {
+    :void(_) | :forget(_) => false
+    :tap(tap) => tap.at <= day.now + 5m
+    else => true
+  })
+
+  lines = steps.group_by(step => subject_of(step)).values().map(same => same[0].line())
+  var shuffled = lines + lines[rng.below(lines.size)..]
+  rng.shuffle(edit shuffled)
+
+  var one = centre_after(day, []), other = centre_after(day, [])
+  one.enter(lines.join("\n"))
+  other.enter(shuffled.join("\n"))
+  expect one.ask("ACCOUNT {day.calendar.date}") == other.ask("ACCOUNT {day.calendar.date}")
+}
+
 test "the sample days lead to every kind of line" {
   var accounts = ""
   for seed in 0..500 {
