@@ -67,13 +67,6 @@ pub fn adults_needed(rule: MixedAges, children: [Ratio]) -> Size {
   // Whatever the rule, children are never left alone, and an empty room needs nobody.
   claim (result == 0) == children.is_empty()
 
-  // However ties fall, a ratio that more than half of the children have is never exceeded.
-  claim every ratio in children {
-    if rule is :majority and 2 * children.count_of(ratio) > children.size {
-      result * ratio >= children.size
-    }
-  }
-
   if children.is_empty() { return 0 }
   match rule {
     :strictest => by_strictest(children)
@@ -90,6 +83,20 @@ spec fn prevails(ratio: Ratio, children: [Ratio]) -> Bool {
   }
 }
 
+// However ties fall, a ratio that more than half of the children have is never exceeded. This
+// follows from `is_just_enough`, but doesn't mention `prevails`, so it would catch a slip that was
+// made both there and in `by_majority`.
+pub proof fn a_clear_majority_keeps_its_ratio(adults: Int, children: [Ratio], ratio: Ratio) {
+  require is_just_enough(adults, :majority, children)
+  require 2 * children.count_of(ratio) > children.size
+
+  claim adults * ratio >= children.size
+
+  prove every other in children {
+    other == ratio or children.count_of(other) + children.count_of(ratio) <= children.size
+  }
+}
+
 fn by_strictest(children: [Ratio]) -> Size {
   require children.size > 0
 
@@ -99,9 +106,6 @@ fn by_strictest(children: [Ratio]) -> Size {
 fn by_majority(children: [Ratio]) -> Size {
   require children.size > 0
   claim is_just_enough(result, :majority, children)
-  claim every ratio in children {
-    if 2 * children.count_of(ratio) > children.size { result * ratio >= children.size }
-  }
 
   commonest = Set.of(children)
       .keys()
@@ -109,10 +113,6 @@ fn by_majority(children: [Ratio]) -> Size {
     else panic("there is a child")
   prove every other in children { children.count(r => r == other) == children.count_of(other) }
   prove prevails(commonest, children)
-  prove every other in children {
-    other == commonest or children.count_of(other) + children.count_of(commonest) <= children.size
-  }
-
   children.size.ceil_div(commonest)
 }
 

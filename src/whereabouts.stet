@@ -119,6 +119,10 @@ pub fn Whereabouts.rooms_named(self) -> List<Name> {
   @latest.filter_map(event => event.action.room())
 }
 
+// ## What follows for one person
+
+// account_rules.stet proves these first two of an account's rooms. Here they're about `counts_in`
+// itself, so they also cover WHO, which builds no rooms and answers for days that have no account.
 pub proof fn an_adult_never_counts_in_two_rooms(adult: Whereabouts, one: Name, other: Name) {
   require adult.kind is :adult and one != other
 
