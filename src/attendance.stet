@@ -83,7 +83,12 @@ pub fn left_open(history: [Event]) -> List<Event> {
     people.get_or_insert(event.person, Whereabouts(:child)).observe(event)
   }
 
+  proof latest_events_are_left_open(people, history)
   people.retain((_, person) => not person.rooms_named().is_empty())
+  prove every _, person in people {
+    every event in person.latest { is_left_open(event, history) }
+  }
+
   people.values().flat_map(person => person.latest)
 }
 

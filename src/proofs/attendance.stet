@@ -1,4 +1,5 @@
-// Why `Attendance.at_midnight` keeps just the children who are carried over, and their events.
+// Why `Attendance.at_midnight` and `left_open` keep just the children who are carried over, and
+// their events.
 part of attendance
 
 proof fn who_stays_overnight(present: Attendance, setup: Setup) {
@@ -43,4 +44,25 @@ proof fn others_events_are_dropped(people: Map<Name, Whereabouts>, earlier: [Eve
   }
 
   claim every name, person in people { person.has_followed(name, carried) }
+}
+
+proof fn latest_events_are_left_open(people: Map<Name, Whereabouts>, history: [Event]) {
+  require every event in history { people.has(event.person) }
+  require every name, person in people {
+    person.kind is :child and person.has_followed(name, history)
+  }
+
+  claim every event: Event {
+    is_left_open(event, history)
+      == (people.get(event.person) is some(person)
+        and person.latest.has(event)
+        and any last in person.latest { last.action.room() is not none })
+  }
+
+  prove every name, person in people {
+    (any room: Name { whereabouts.is_in(room, name, :child, history) })
+      == any last in person.latest { last.action.room() is not none }
+  } by {
+    stays_overnight(person, name, history)
+  }
 }
