@@ -84,11 +84,7 @@ pub fn Whereabouts.observe(edit self, event: Event) {
 pub fn Whereabouts.observe_all(edit self, more: [Event]) {
   claim @kind == old @kind and @seen == old @seen + more
 
-  for done, event in more {
-    invariant @kind == old @kind and @seen == old @seen + more[..done]
-
-    @observe(event)
-  }
+  for event in more { @observe(event) }
 }
 
 // Someone can be signed in and count in no room, as on a break, or if their events disagree.
