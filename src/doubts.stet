@@ -102,8 +102,10 @@ fn about_instant(simultaneous: [Event], before: Whereabouts) -> List<Doubt> {
   }
 
   Event { person, at, .. } = simultaneous[0]
-  actions =
-    simultaneous.filter(event => whereabouts.applies(event, before.kind)).map(event => event.action)
+  actions = simultaneous.filter_map(event => {
+    if whereabouts.applies(event, before.kind) { event.action } else { none }
+  })
+
   those_found([
     ignored_break(person, at, simultaneous, before.kind),
     conflict(person, at, actions, before.kind) else came_in_again(person, at, actions, before),
