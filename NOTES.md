@@ -26,6 +26,7 @@ SPEC.md and README.md give the rest.
 - Someone who isn't entered for a day, or whose date of birth is after it, counts as a child at the strictest ratio. Entering them later corrects the account.
 - An adult's last event leaves them signed in, and so to be taken to have left at closing, if it's a break, or a `LEAVE` that shares its instant with another of their events.
 - An event that's ahead of the server's clock shows at once that its adult was there after closing. It only gets a check once its time has passed.
+- Today's account says who is taken to have left from the very instant of closing. `WHO` leaves them out from then too.
 - If the clocks skip from before the closing time straight into the next day, nobody is taken to have left that day.
 
 ### Shortages and cover
@@ -38,13 +39,17 @@ SPEC.md and README.md give the rest.
 - An adult whom the others sent to a room make needless is free for other rooms. If any one of several could be left out, the first that was chosen is.
 
 ### Accounts and summaries
+- An account of a day with no ratios, or of one that hasn't begun, is refused. `WHO` still answers for such a day.
 - Stretches are exact, and are shown to the second. On a day when the clocks change, times are shown with their offsets.
 - Coming in again gets one check for each instant. A child gets none for it, and events that disagree get just their own.
+- A summary is refused with `ERR bad_range` if its first date is after its last or they span more than 366 days, then with `ERR future` if the first hasn't begun, and then with `ERR no_ratios` if a day has none. If it reaches today, it stops at the present.
 - A summary's checks are told apart by their words, and one that an account has twice counts as one day.
 - When the clocks go back, both passes of a half hour share one line of a summary. All their minutes count, and the day counts once.
 - At the very instant of midnight, the new day has no account yet. A summary that reaches it ends with its date and `until 00:00`, and takes nothing from it.
 
 ### Writes
 - The coordinator gets `ERR void` for any void event, even one that never arrived. That comes before `ERR future` and `ERR quota`, since sending it later wouldn't help.
+- A tablet is only told of its own repeats, and isn't told that an event is void, so that it can't learn what another door saw. A reply's timing needn't be private.
+- `CHILD` with the date of birth that's already saved gets `OK`. `OK until` names the nearest later entry, even if the two say the same.
 - A tablet may report people and rooms that aren't entered, and no event is too old.
-- Each token's owner may make 10,000 writes in a UTC day. Every accepted write counts unless it gets `OK duplicate`, even a tablet's event that another door has sent. Tokens with the same role and name have one owner.
+- Every accepted write counts toward its sender's quota unless it gets `OK duplicate`, even a tablet's event that another door has sent. Tokens with the same role and name are one sender.

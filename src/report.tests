@@ -1,4 +1,4 @@
-import ./helpers { account_of, after_prefix, three_room_centre }
+import ./helpers { Centre, account_of, after_prefix, three_room_centre }
 
 fn stretches(events: Str, date: Str = "2027-01-07") -> List<Text> {
   after_prefix(account_of(events, date), "  SHORT ")
@@ -97,4 +97,18 @@ test "when only the cover changes, the room is described once and each adult is 
     green: never short
     red: never short
     """
+}
+
+const readme: [u8] = embed "../README.md"
+
+test "README.md's example gives the account and the summary that it shows" {
+  text = readme.utf8() else panic("README.md is text")
+  script = text.cut_text("<<'END'\n").1?.cut_text("\nEND\n").0 else panic("it has an example")
+  requests = script.lines()[1..]  // after the AUTH
+  var centre = Centre {}
+  for write in requests[..requests.size - 1] { expect centre.send(write) == "OK" }
+  for request in [requests[requests.size - 1], "SUMMARY 2027-01-04 2027-01-07"] {
+    lines = centre.ask(request)
+    expect text.contains("```text\nOK {lines.size}\n{lines.join("\n")}\n```")
+  }
 }
